@@ -1,0 +1,15 @@
+# Notes
+
+## Open questions about the spec
+- **When is the child upright?** Here every flip, in either direction, starts a somersault of 0.6 seconds. The child is upright when it ends, even if that's on the ceiling.
+- **Does a switch close again when the weight comes off?** Here it stays open, so the player can take the money back, and a gate never shuts on the child.
+- **What if the child gets stuck?** The spec has no way to lose. Here the arcade's shutter follows the child, and a child whom it catches starts that week again.
+
+## Rules that must always hold
+1. My money never appears or vanishes: pockets, air, ground and lost behind add up to what I started with.
+2. The last piece that I pocketed is the first to spill.
+3. Every flip spills money if I have any, and nothing spills while I'm upright.
+4. A switch opens when enough weight really lies on it, and never otherwise. What the money is worth doesn't count.
+5. I can buy whatever the money that I brought to the counter covers, and no more.
+6. Neither I nor my money ever goes through a wall or a shut gate.
+7. Every week can be finished without losing a cent.
