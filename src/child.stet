@@ -1,0 +1,46 @@
+// The child: walking, falling and turning upright.
+import ./space { Area, Body, Side }
+
+const size = 3  // in cells, each way
+const fall_acceleration = 6
+
+// How long the child stays upside down after a flip.
+pub const somersault_ticks = 12
+
+// A terminal doesn't say when a key is released, so a press lasts about until the key repeats.
+const stride_ticks = 10
+
+pub table Stride | speed: Int | fall_speed: Int {
+  back           | -60        | 60
+  walk           | 35         | 60
+  swoop          | 80         | 90
+}
+
+pub type Child {
+  pub readonly body: Body,
+  pub readonly stride: Stride = :walk,
+  stride_left: Size = 0,
+  pub readonly somersault_left: Size = 0,
+}
+
+// Returns a child who stands on the floor.
+pub fn Child.new(column: Int) -> Child {
+  (x, y) = (space.middle_of(column), space.middle_of(space.rows - size))
+  Child { body: Body { x, y, width: size, height: size, is_grounded: true } }
+}
+
+pub fn Child.is_upright(self) -> Bool { @somersault_left == 0 }
+
+pub fn Child.start_somersault(edit self) { @somersault_left = somersault_ticks }
+
+pub fn Child.steer(edit self, stride: Stride) { (@stride, @stride_left) = (stride, stride_ticks) }
+
+pub fn Child.tick(edit self, gravity: Side, is_blocked: fn(Area) -> Bool) {
+  @body.x_speed = @stride.speed
+  @body.pull(gravity, fall_acceleration, @stride.fall_speed)
+  @body.move(gravity, is_blocked)
+
+  if @somersault_left > 0 { @somersault_left -= 1 }
+  if @stride_left > 0 { @stride_left -= 1 }
+  if @stride_left == 0 { @stride = :walk }
+}

@@ -1,0 +1,31 @@
+// The colors and drawing helpers that every screen shares.
+import extra/tui { Frame, Style }
+
+// Every screen is drawn at this size, in the middle of the terminal.
+pub const columns = 80
+pub const rows = 24
+
+// These are indexes into a terminal's 256 colors.
+pub const night: u8 = 233
+pub const shadow: u8 = 238
+pub const gray: u8 = 246
+pub const white: u8 = 231
+pub const gold: u8 = 220
+pub const cyan: u8 = 51
+pub const pink: u8 = 205
+
+pub fn ink(color: u8, on: u8 = night) -> Style {
+  Style { color: :numbered(color), background: :numbered(on) }
+}
+
+pub fn bold(color: u8, on: u8 = night) -> Style { Style { ..ink(color, on), bold: true } }
+
+pub fn blank(width: Int, height: Int) -> Frame {
+  var frame = Frame.new((width, height))
+  for row in 0..height { frame.put(0, row, " ".repeat(frame.columns), ink(white)) }
+  frame
+}
+
+pub fn centered(edit frame: Frame, row: Int, text: Str, style: Style) {
+  frame.put((frame.columns - text.char_count()) / 2, row, text, style)
+}
