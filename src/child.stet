@@ -1,5 +1,6 @@
 // The child: walking, falling and turning upright.
-import ./space { Area, Body, Side }
+import ./arcade { Arcade }
+import ./space { Body, Side }
 
 const size = 3  // in cells, each way
 const fall_acceleration = 6
@@ -35,10 +36,10 @@ pub fn Child.start_somersault(edit self) { @somersault_left = somersault_ticks }
 
 pub fn Child.steer(edit self, stride: Stride) { (@stride, @stride_left) = (stride, stride_ticks) }
 
-pub fn Child.tick(edit self, gravity: Side, is_blocked: fn(Area) -> Bool) {
+pub fn Child.tick(edit self, gravity: Side, arcade: Arcade) {
   @body.x_speed = @stride.speed
   @body.pull(gravity, fall_acceleration, @stride.fall_speed)
-  @body.move(gravity, is_blocked)
+  @body.move(gravity, area => arcade.blocks(area))
 
   if @somersault_left > 0 { @somersault_left -= 1 }
   if @stride_left > 0 { @stride_left -= 1 }

@@ -6,6 +6,7 @@ import terminal
 import extra/term_ui as ui
 import ./trip { Trip }
 import ./view
+import ./weeks { Week }
 
 // Flip gravity to carry your pocket money through the arcade to the shop.
 data Options is cli.Cli {}
@@ -29,7 +30,7 @@ fn run_on_screen(edit trip: Trip) -> ui.Ending {
 
 fn main() -> u8 {
   _ = cli.read<Options>("pockets") catch e { return cli.report(e) }
-  var trip = Trip.new()
+  var trip = Trip.new(Week.first.arcade())
   ending = run_on_screen(edit trip) catch e {
     return io.report(1, "pockets: can't use the terminal: {e}")
   }

@@ -12,6 +12,7 @@ pub const gray: u8 = 246
 pub const white: u8 = 231
 pub const gold: u8 = 220
 pub const cyan: u8 = 51
+pub const red: u8 = 203
 pub const pink: u8 = 205
 
 pub fn ink(color: u8, on: u8 = night) -> Style {

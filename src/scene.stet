@@ -1,36 +1,26 @@
-// Draws the arcade and everything in it.
-import extra/tui { Frame, Style }
+// Draws a trip: the scenery, and everything that moves through it.
+import extra/tui { Frame }
 import ./child
 import ./paint { bold, ink }
-import ./space
+import ./scenery { Stage }
+import ./space { Area }
 import ./trip { Trip }
-
-// A frame that's addressed in the arcade's own columns and rows.
-type Stage { frame: Frame, left: Int }
-
-fn Stage.put(edit self, column: Int, row: Int, text: Str, style: Style) {
-  @frame.put(column - @left, row + 1, text, style)
-}
 
 // Returns the visible part of the arcade, with a row each for the ceiling and the floor.
 pub fn draw(trip: Trip) -> Frame {
-  left = trip.child.body.column() - 24
-  var stage = Stage { frame: paint.blank(paint.columns, space.rows + 2), left }
-  draw_surfaces(edit stage, trip)
+  // The scrolling stops once the shop is in view, and the shutter carries on across the screen.
+  left = min(trip.shutter_column(), trip.arcade.end_column() - paint.columns)
+  var stage = Stage { frame: paint.blank(paint.columns, space.rows + 2), left, ticks: trip.ticks }
+  scenery.draw(edit stage, trip.arcade, trip.gravity)
   draw_child(edit stage, trip)
+  draw_shutter(edit stage, trip.shutter_column())
   stage.frame
 }
 
-// The surface that gravity pulls toward is lit.
-fn draw_surfaces(edit stage: Stage, trip: Trip) {
-  for side in space.Side.all {
-    style = ink(if side == trip.gravity { paint.cyan } else { paint.shadow })
-    arrow = if trip.gravity is :floor { "v" } else { "^" }
-    for column in stage.left..stage.left + paint.columns {
-      glyph = if column.floor_mod(8) == 0 { arrow } else { "═" }
-      stage.put(column, side.nearest_row + side.sign, glyph, style)
-    }
-  }
+fn draw_shutter(edit stage: Stage, column: Int) {
+  closed = Area { column: stage.left, row: 0, width: column - stage.left, height: space.rows }
+  stage.fill(closed, "≡", ink(paint.shadow))
+  stage.fill(Area { ..closed, column, width: 1 }, "▓", ink(paint.red))
 }
 
 // Returns the child's three rows, from the top.

@@ -1,11 +1,14 @@
+import ./arcade as layout
 import ./child as child_rules
+
+const empty = Arcade { shop_column: 200 }
 
 fn Trip.wait(edit self, ticks: Int) {
   for _ in 0..ticks { @tick() }
 }
 
 test "the child falls to the ceiling, and back to the floor" {
-  var trip = Trip.new()
+  var trip = Trip.new(empty)
   trip.flip()
   trip.wait(30)
   expect trip.child.body.row() == 0 and trip.child.body.is_grounded
@@ -15,7 +18,7 @@ test "the child falls to the ceiling, and back to the floor" {
 }
 
 test "a flip leaves the child upside down for one somersault" {
-  var trip = Trip.new()
+  var trip = Trip.new(empty)
   trip.flip()
   trip.wait(child_rules.somersault_ticks - 1)
   expect not trip.child.is_upright()
@@ -24,10 +27,35 @@ test "a flip leaves the child upside down for one somersault" {
 }
 
 test "a stride lasts half a second, and then the child walks on" {
-  var trip = Trip.new()
+  var trip = Trip.new(empty)
   (stride, distance) = each((Stride.back, -600), (Stride.swoop, 800))
   start = trip.child.body.x
   trip.steer(stride)
   trip.wait(11)
   expect trip.child.body.x == start + distance + 35
+}
+
+fn Trip.finish(edit self) -> Ending {
+  loop {
+    if @ending() is some(ending) { return ending }
+    @tick()
+  }
+}
+
+test "a child who walks through an empty arcade reaches the counter" {
+  var trip = Trip.new(empty)
+  expect trip.finish() == :at_counter
+}
+
+test "a cabinet stops the child until the shutter comes" {
+  var trip = Trip.new(Arcade { ..empty, obstacles: [layout.cabinet(50, 5)] })
+  expect trip.finish() == :shut_in and trip.child.body.area().right() == 50
+}
+
+test "a flip clears a cabinet, and another gets in at the shop's door" {
+  var trip = Trip.new(Arcade { ..empty, obstacles: [layout.cabinet(50, 5)] })
+  trip.flip()
+  trip.wait(100)
+  trip.flip()
+  expect trip.finish() == :at_counter
 }

@@ -10,7 +10,7 @@ const tick_time = 50ms
 // This runs again after every key or timer, so it changes the state only inside a handler.
 pub fn show(edit trip: Trip) {
   if pressed('q') { ui.quit() }
-  play(edit trip)
+  if trip.ending() is none { play(edit trip) }
   ui.canvas((edit frame) => {
     frame.put_frame(0, 0, scene.draw(trip))
     draw_keys(edit frame)

@@ -1,5 +1,10 @@
+import ./weeks { Week }
+
 // A Session runs the view with no terminal.
-type Player { trip: Trip = Trip.new(), session: ui.Session = ui.Session.new((80, 24)) }
+type Player {
+  trip: Trip = Trip.new(Week.first.arcade()),
+  session: ui.Session = ui.Session.new((80, 24)),
+}
 
 fn Player.screen(edit self) -> Text {
   edit trip = @trip
