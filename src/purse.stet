@@ -1,0 +1,98 @@
+// Keeps track of where every piece of the child's money is. Only this module can move a piece
+// from one place to another.
+import ./money { Kind, Loose }
+import ./space { Area, Body }
+
+pub type Purse {
+  pub readonly starting_cents: Int,
+  // In the order that they were pocketed.
+  pub readonly pockets: List<Kind>,
+  pub readonly loose: List<Loose> = [],
+  pub readonly lost: List<Kind> = [],
+}
+  // Money never appears or vanishes.
+  claim @pockets.sum(kind => kind.cents)
+      + @loose.sum(piece => piece.kind.cents)
+      + @lost.sum(kind => kind.cents)
+    == @starting_cents
+
+// The cents in each of the four places where money can be.
+pub data Tally { in_pockets: Int, in_air: Int, on_ground: Int, lost: Int }
+
+pub fn Purse.new(take pockets: List<Kind>) -> Purse {
+  claim result.pockets == old pockets and result.loose.is_empty() and result.lost.is_empty()
+
+  Purse { starting_cents: pockets.sum(kind => kind.cents), pockets }
+}
+
+pub fn Purse.tally(self) -> Tally {
+  claim result.in_pockets + result.in_air + result.on_ground + result.lost == @starting_cents
+  claim result.in_pockets == @pockets.sum(kind => kind.cents)
+
+  var in_air = 0, on_ground = 0
+  for at, piece in @loose {
+    invariant in_air + on_ground == @loose[..at].sum(counted => counted.kind.cents)
+
+    if piece.body.is_grounded { on_ground += piece.kind.cents } else { in_air += piece.kind.cents }
+  }
+
+  Tally {
+    in_pockets: @pockets.sum(kind => kind.cents),
+    in_air,
+    on_ground,
+    lost: @lost.sum(kind => kind.cents),
+  }
+}
+
+// Lets one piece out of the pockets, unless they're empty. It starts as `launch` says.
+pub fn Purse.spill(edit self, launch: fn(Kind) -> Body) {
+  // The piece that spills is the last that was pocketed, and the others keep their order.
+  claim if (old @pockets).is_empty() {
+    @pockets.is_empty() and @loose == old @loose
+  } else {
+    @loose.size == (old @loose).size + 1
+      and old @pockets == @pockets + [@loose[@loose.size - 1].kind]
+  }
+
+  claim @starting_cents == old @starting_cents
+
+  kind = @pockets.pop() else return
+  @loose.push(Loose { kind, body: launch(kind) })
+}
+
+// Pockets every loose piece that's within `reach`.
+pub fn Purse.catch_within(edit self, reach: Area) {
+  // What's caught goes on top of what was there.
+  claim @pockets.size >= (old @pockets).size and @pockets[..(old @pockets).size] == old @pockets
+  claim @starting_cents == old @starting_cents
+
+  caught = take_where(edit @loose, piece => reach.overlaps(piece.body.area()))
+  @pockets.append(caught)
+}
+
+// Gives up every loose piece that's in this column or to its left.
+pub fn Purse.lose_behind(edit self, column: Int) {
+  claim @pockets == old @pockets and @starting_cents == old @starting_cents
+
+  behind = take_where(edit @loose, piece => piece.body.column() <= column)
+  @lost.append(behind)
+}
+
+pub fn Purse.move_loose(edit self, moved: fn(Loose) -> Body) {
+  claim @pockets == old @pockets and @starting_cents == old @starting_cents
+
+  for edit piece in @loose { piece.body = moved(piece) }
+}
+
+fn take_where(edit loose: List<Loose>, is_taken: fn(Loose) -> Bool) -> List<Kind> {
+  claim result.sum(kind => kind.cents) + loose.sum(piece => piece.kind.cents)
+    == (old loose).sum(piece => piece.kind.cents)
+
+  var taken = List<Kind>(), kept = List<Loose>()
+  for piece in loose {
+    if is_taken(piece) { taken.push(piece.kind) } else { kept.push(piece) }
+  }
+
+  loose = kept
+  taken
+}

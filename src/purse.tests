@@ -1,0 +1,36 @@
+fn Purse.spill_at(edit self, column: Int, is_grounded: Bool = false) {
+  @spill(_ => Body { x: space.middle_of(column), y: 0, is_grounded })
+}
+
+test "a piece that's caught again is the next to spill" {
+  var purse = Purse.new([:dime, :quarter, :one_dollar])
+  purse.spill_at(1)
+  purse.spill_at(2)
+  purse.catch_within(Area { column: 2, row: 0 })
+  purse.catch_within(Area { column: 1, row: 0 })
+  expect purse.pockets == [:dime, :quarter, :one_dollar]
+
+  purse.spill_at(1)
+  purse.spill_at(2)
+  purse.catch_within(Area { column: 1, row: 0 })
+  purse.catch_within(Area { column: 2, row: 0 })
+  for _ in 0..4 { purse.spill_at(1) }
+  expect purse.loose.map(piece => piece.kind) == [:quarter, :one_dollar, :dime]
+}
+
+test "the tally puts each piece in its own place" {
+  var purse = Purse.new([:five_dollars, :dime, :quarter, :nickel])
+  purse.spill_at(3)
+  purse.spill_at(4, is_grounded: true)
+  purse.spill_at(4)
+  purse.lose_behind(3)
+  expect purse.tally() == Tally { in_pockets: 500, in_air: 10, on_ground: 25, lost: 5 }
+}
+
+test "what's lost can't be caught" {
+  var purse = Purse.new([:dime])
+  purse.spill_at(3)
+  purse.lose_behind(3)
+  purse.catch_within(Area { column: 3, row: 0 })
+  expect purse.pockets.is_empty() and purse.lost == [:dime]
+}
