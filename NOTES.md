@@ -1,7 +1,7 @@
 # Notes
 
 ## Open questions about the spec
-- **When is the child upright?** Here every flip, in either direction, starts a somersault of 0.6 seconds. The child is upright when it ends, even if that's on the ceiling.
+- **When is the child upright?** Here every flip, in either direction, starts a somersault of 0.75 seconds. The child is upright when it ends, even if that's on the ceiling.
 - **Does a switch close again when the weight comes off?** Here it stays open, so the player can take the money back, and a gate never shuts on the child.
 - **What if the child gets stuck?** The spec has no way to lose. Here the arcade's shutter follows the child, and a child whom it catches starts that week again.
 

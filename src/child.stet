@@ -1,12 +1,12 @@
 // The child: walking, falling and turning upright.
 import ./arcade { Arcade }
-import ./space { Body, Side }
+import ./space { Area, Body, Side }
 
 const size = 3  // in cells, each way
 const fall_acceleration = 6
 
 // How long the child stays upside down after a flip.
-pub const somersault_ticks = 12
+pub const somersault_ticks = 15
 
 // A terminal doesn't say when a key is released, so a press lasts about until the key repeats.
 const stride_ticks = 10
@@ -31,6 +31,11 @@ pub fn Child.new(column: Int) -> Child {
 }
 
 pub fn Child.is_upright(self) -> Bool { @somersault_left == 0 }
+
+// The cells where the child can catch money, which go one past the body on every side.
+pub fn Child.reach(self) -> Area {
+  Area { ..@body.area().shifted(-1, -1), width: size + 2, height: size + 2 }
+}
 
 pub fn Child.start_somersault(edit self) { @somersault_left = somersault_ticks }
 

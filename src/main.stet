@@ -30,7 +30,7 @@ fn run_on_screen(edit trip: Trip) -> ui.Ending {
 
 fn main() -> u8 {
   _ = cli.read<Options>("pockets") catch e { return cli.report(e) }
-  var trip = Trip.new(Week.first.arcade())
+  var trip = Trip.new(Week.first.arcade(), weeks.pocket_money)
   ending = run_on_screen(edit trip) catch e {
     return io.report(1, "pockets: can't use the terminal: {e}")
   }

@@ -3,12 +3,12 @@ import ./space { Body }
 
 // `pull` is the acceleration, and `toss` is how much faster than the child it flies out.
 pub table Kind | label: Str | cents: Int | grams: Int | pull: Int | top_speed: Int | toss: Int {
-  dime         | "10¢"      | 10         | 2          | 7         | 64             | 10
-  nickel       | "5¢"       | 5          | 5          | 9         | 78             | 25
-  quarter      | "25¢"      | 25         | 6          | 11        | 86             | 32
-  half_dollar  | "50¢"      | 50         | 11         | 15        | 100            | 45
-  one_dollar   | "$1"       | 100        | 1          | 3         | 30             | 0
-  five_dollars | "$5"       | 500        | 1          | 3         | 30             | 0
+  dime         | "10¢"      | 10         | 2          | 7         | 64             | 42
+  nickel       | "5¢"       | 5          | 5          | 9         | 78             | 46
+  quarter      | "25¢"      | 25         | 6          | 11        | 86             | 52
+  half_dollar  | "50¢"      | 50         | 11         | 15        | 100            | 60
+  one_dollar   | "$1"       | 100        | 1          | 3         | 30             | -55
+  five_dollars | "$5"       | 500        | 1          | 3         | 30             | -55
 }
 
 pub fn Kind.is_paper(self) -> Bool { self is :one_dollar | :five_dollars }

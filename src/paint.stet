@@ -1,5 +1,6 @@
 // The colors and drawing helpers that every screen shares.
 import extra/tui { Frame, Style }
+import ./money { Kind }
 
 // Every screen is drawn at this size, in the middle of the terminal.
 pub const columns = 80
@@ -13,6 +14,7 @@ pub const white: u8 = 231
 pub const gold: u8 = 220
 pub const cyan: u8 = 51
 pub const red: u8 = 203
+pub const green: u8 = 83
 pub const pink: u8 = 205
 
 pub fn ink(color: u8, on: u8 = night) -> Style {
@@ -29,4 +31,20 @@ pub fn blank(width: Int, height: Int) -> Frame {
 
 pub fn centered(edit frame: Frame, row: Int, text: Str, style: Style) {
   frame.put((frame.columns - text.char_count()) / 2, row, text, style)
+}
+
+// A heavier coin looks bigger.
+pub table money_glyph(kind: Kind) -> Str {
+  :dime                        => "•"
+  :nickel                      => "o"
+  :quarter                     => "©"
+  :half_dollar                 => "@"
+  :one_dollar or :five_dollars => "$"
+}
+
+pub table money_style(kind: Kind) -> Style {
+  :dime or :nickel         => bold(229)
+  :quarter or :half_dollar => bold(gold)
+  :one_dollar              => bold(green)
+  :five_dollars            => bold(night, on: green)
 }

@@ -1,6 +1,7 @@
 // Draws a trip: the scenery, and everything that moves through it.
 import extra/tui { Frame }
 import ./child
+import ./money { Loose }
 import ./paint { bold, ink }
 import ./scenery { Stage }
 import ./space { Area }
@@ -13,8 +14,15 @@ pub fn draw(trip: Trip) -> Frame {
   var stage = Stage { frame: paint.blank(paint.columns, space.rows + 2), left, ticks: trip.ticks }
   scenery.draw(edit stage, trip.arcade, trip.gravity)
   draw_child(edit stage, trip)
+  for piece in trip.purse.loose { draw_money(edit stage, piece) }
   draw_shutter(edit stage, trip.shutter_column())
   stage.frame
+}
+
+fn draw_money(edit stage: Stage, piece: Loose) {
+  is_edge_on = piece.kind.is_paper() and not piece.body.is_grounded and stage.ticks / 3 % 3 == 0
+  glyph = if is_edge_on { "~" } else { paint.money_glyph(piece.kind) }
+  stage.put(piece.body.column(), piece.body.row(), glyph, paint.money_style(piece.kind))
 }
 
 fn draw_shutter(edit stage: Stage, column: Int) {

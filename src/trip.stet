@@ -1,6 +1,9 @@
 // One trip through the arcade. It knows nothing about the screen or the clock.
 import ./arcade { Arcade }
 import ./child { Child, Stride }
+import ./flight
+import ./money { Kind }
+import ./purse { Purse }
 import ./space { Side }
 
 const start_column = 30
@@ -11,17 +14,26 @@ const shutter_speed = 28
 // A child who gets further ahead than this pulls the shutter along, and so stays on the screen.
 const longest_lead = 36 * space.cell
 
+// A flip spills one piece at once, and then another after each of these, until the child is
+// upright.
+const ticks_between_spills = 5
+pub const pieces_per_flip = child.somersault_ticks / ticks_between_spills
+
 pub type Ending = at_counter | shut_in
 
 pub type Trip {
   pub readonly arcade: Arcade,
   pub readonly child: Child,
+  pub readonly purse: Purse,
   pub readonly gravity: Side = :floor,
   shutter_x: Int = 0,
   pub readonly ticks: Size = 0,
 }
 
-pub fn Trip.new(take arcade: Arcade) -> Trip { Trip { arcade, child: Child.new(start_column) } }
+// The last of `pockets` is the first to spill.
+pub fn Trip.new(take arcade: Arcade, take pockets: List<Kind>) -> Trip {
+  Trip { arcade, child: Child.new(start_column), purse: Purse.new(pockets) }
+}
 
 // The shutter has closed this column and everything to its left.
 pub fn Trip.shutter_column(self) -> Int { @shutter_x.floor_div(space.cell) }
@@ -34,14 +46,43 @@ pub fn Trip.ending(self) -> Ending? {
 }
 
 pub fn Trip.flip(edit self) {
+  claim @gravity != old @gravity and not @child.is_upright()
+
+  // Every flip spills the last piece that was pocketed, if there is one.
+  claim @purse.pockets == (old @purse.pockets)[..max((old @purse.pockets).size - 1, 0)]
+  claim @purse.starting_cents == old @purse.starting_cents
+
   @gravity = @gravity.opposite()
   @child.start_somersault()
+  @spill()
 }
 
 pub fn Trip.steer(edit self, stride: Stride) { @child.steer(stride) }
 
 pub fn Trip.tick(edit self) {
+  // Nothing leaves the pockets of a child who's upright.
+  claim if @child.is_upright() { (old @purse.pockets).is_prefix_of(@purse.pockets) }
+
+  // Upside down, the child catches nothing, and can only spill the last piece that was pocketed.
+  claim if not @child.is_upright() {
+    @purse.pockets.is_prefix_of(old @purse.pockets)
+      and @purse.pockets.size >= (old @purse.pockets).size - 1
+  }
+
+  claim @purse.starting_cents == old @purse.starting_cents
+
   @ticks += 1
   @child.tick(@gravity, @arcade)
   @shutter_x = max(@shutter_x + shutter_speed, @child.body.x - longest_lead)
+  @purse.move_loose(piece => flight.step(piece, @gravity, @arcade, @ticks))
+
+  if @child.is_upright() {
+    @purse.catch_within(@child.reach())
+  } else if @child.somersault_left % ticks_between_spills == 0 {
+    @spill()
+  }
+
+  @purse.lose_behind(@shutter_column())
 }
+
+fn Trip.spill(edit self) { @purse.spill(kind => flight.launch(kind, @child.body)) }

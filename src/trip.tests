@@ -8,7 +8,7 @@ fn Trip.wait(edit self, ticks: Int) {
 }
 
 test "the child falls to the ceiling, and back to the floor" {
-  var trip = Trip.new(empty)
+  var trip = Trip.new(empty, [])
   trip.flip()
   trip.wait(30)
   expect trip.child.body.row() == 0 and trip.child.body.is_grounded
@@ -18,7 +18,7 @@ test "the child falls to the ceiling, and back to the floor" {
 }
 
 test "a flip leaves the child upside down for one somersault" {
-  var trip = Trip.new(empty)
+  var trip = Trip.new(empty, [])
   trip.flip()
   trip.wait(child_rules.somersault_ticks - 1)
   expect not trip.child.is_upright()
@@ -27,7 +27,7 @@ test "a flip leaves the child upside down for one somersault" {
 }
 
 test "a stride lasts half a second, and then the child walks on" {
-  var trip = Trip.new(empty)
+  var trip = Trip.new(empty, [])
   (stride, distance) = each((Stride.back, -600), (Stride.swoop, 800))
   start = trip.child.body.x
   trip.steer(stride)
@@ -43,19 +43,57 @@ fn Trip.finish(edit self) -> Ending {
 }
 
 test "a child who walks through an empty arcade reaches the counter" {
-  var trip = Trip.new(empty)
+  var trip = Trip.new(empty, [])
   expect trip.finish() == :at_counter
 }
 
 test "a cabinet stops the child until the shutter comes" {
-  var trip = Trip.new(Arcade { ..empty, obstacles: [layout.cabinet(50, 5)] })
+  var trip = Trip.new(Arcade { ..empty, obstacles: [layout.cabinet(50, 5)] }, [])
   expect trip.finish() == :shut_in and trip.child.body.area().right() == 50
 }
 
 test "a flip clears a cabinet, and another gets in at the shop's door" {
-  var trip = Trip.new(Arcade { ..empty, obstacles: [layout.cabinet(50, 5)] })
+  var trip = Trip.new(Arcade { ..empty, obstacles: [layout.cabinet(50, 5)] }, [])
   trip.flip()
   trip.wait(100)
   trip.flip()
   expect trip.finish() == :at_counter
+}
+
+test "a flip spills three pieces, last in first out, and then the spilling stops" {
+  var trip = Trip.new(empty, [:dime, :nickel, :one_dollar, :five_dollars, :one_dollar])
+  trip.flip()
+  trip.wait(10)
+  expect trip.purse.loose.map(piece => piece.kind) == [:one_dollar, :five_dollars, :one_dollar]
+  trip.wait(40)
+  expect trip.purse.pockets == [:dime, :nickel]
+}
+
+test "loose money turns around with gravity" {
+  var trip = Trip.new(empty, [:one_dollar])
+  trip.flip()
+  trip.wait(20)
+  expect trip.purse.loose[0].body.y_speed < 0
+  trip.flip()
+  trip.wait(20)
+  expect trip.purse.loose[0].body.y_speed > 0
+}
+
+test "a coin lands ahead and is picked up, but a bill is left to the shutter" {
+  var trip = Trip.new(empty, [:one_dollar, :quarter])
+  trip.flip()
+  trip.wait(200)
+  expect trip.purse.pockets == [:quarter] and trip.purse.lost == [:one_dollar]
+}
+
+test "doubling back saves the bill" {
+  var trip = Trip.new(empty, [:one_dollar])
+  trip.flip()
+  trip.wait(25)
+  for _ in 0..3 {
+    trip.steer(:back)
+    trip.wait(10)
+  }
+
+  expect trip.purse.pockets == [:one_dollar]
 }

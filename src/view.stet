@@ -3,6 +3,7 @@ import extra/term_ui as ui
 import extra/tui { Frame }
 import ./paint { ink }
 import ./scene
+import ./status
 import ./trip { Trip }
 
 const tick_time = 50ms
@@ -13,6 +14,7 @@ pub fn show(edit trip: Trip) {
   if trip.ending() is none { play(edit trip) }
   ui.canvas((edit frame) => {
     frame.put_frame(0, 0, scene.draw(trip))
+    status.draw(edit frame, 18, trip)
     draw_keys(edit frame)
   })
 }

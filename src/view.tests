@@ -2,7 +2,7 @@ import ./weeks { Week }
 
 // A Session runs the view with no terminal.
 type Player {
-  trip: Trip = Trip.new(Week.first.arcade()),
+  trip: Trip = Trip.new(Week.first.arcade(), weeks.pocket_money),
   session: ui.Session = ui.Session.new((80, 24)),
 }
 
@@ -35,4 +35,12 @@ test "holding Up flips only once" {
   var player = Player {}
   player.press("ww")
   expect player.trip.gravity is :ceiling
+}
+
+test "the screen says where the money is, and what will spill next" {
+  var player = Player {}
+  expect player.screen().contains("Next out © 25¢ 6g   @ 50¢ 11g  o 5¢ 5g")
+  player.press(" ")
+  expect player.screen().contains("Next out @ 50¢ 11g")
+  expect player.screen().contains("$9.75  +  air $0.25  +  ground $0.00  +  lost $0.00  =  $10.00")
 }

@@ -1,5 +1,27 @@
 // The arcade as it's laid out in each week of the game.
 import ./arcade { Arcade, cabinet, sign }
+import ./money { Kind }
+
+// Ten dollars, in the order that it's pocketed.
+pub const pocket_money: List<Kind> = [
+  :half_dollar,
+  :dime,
+  :nickel,
+  :quarter,
+  :five_dollars,
+  :half_dollar,
+  :nickel,
+  :dime,
+  :quarter,
+  :one_dollar,
+  :nickel,
+  :quarter,
+  :one_dollar,
+  :dime,
+  :nickel,
+  :half_dollar,
+  :quarter,
+]
 
 pub table Week | title: Str {
   first        | "Loose Change"

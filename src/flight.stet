@@ -1,0 +1,45 @@
+// How loose money flies, falls and rolls.
+import ./arcade { Arcade }
+import ./money { Kind, Loose }
+import ./space { Body, Side }
+
+const rolling_friction = 5
+const paper_drag = 4
+
+// The backward drift that a bill settles into, which it sways around.
+const paper_drift = -8
+const paper_sway: [Int; 4] = [16, 0, -16, 0]
+
+// Returns a piece as it leaves the pockets. A coin shoots out in front and a bill is blown out
+// behind, each fast enough to be out of reach by the time that a walking child is upright.
+pub fn launch(kind: Kind, child: Body) -> Body {
+  Body {
+    x: if kind.is_paper() { child.x } else { child.x + (child.width - 1) * space.cell },
+    y: child.y + space.cell,
+    x_speed: (child.x_speed + kind.toss).clamp(-space.cell, space.cell),
+    y_speed: child.y_speed,
+  }
+}
+
+// Returns where a piece is after the tick with this number.
+pub fn step(piece: Loose, gravity: Side, layout: Arcade, tick: Size) -> Body {
+  var body = piece.body
+  body.x_speed = x_speed(piece, tick)
+  body.pull(gravity, piece.kind.pull, piece.kind.top_speed)
+  body.move(gravity, area => layout.blocks(area))
+  body
+}
+
+fn x_speed(piece: Loose, tick: Size) -> Int {
+  speed = piece.body.x_speed
+  match (piece.kind.is_paper(), piece.body.is_grounded) {
+    (true, true) => 0
+    (true, false) => approach(speed, paper_drift + paper_sway[tick / 4 % 4], paper_drag)
+    (false, true) => approach(speed, 0, rolling_friction)
+    (false, false) => speed
+  }
+}
+
+fn approach(speed: Int, target: Int, change: Size) -> Int {
+  if speed < target { min(speed + change, target) } else { max(speed - change, target) }
+}

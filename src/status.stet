@@ -1,0 +1,40 @@
+// Draws the rows under the arcade, which say where the money is.
+import extra/tui { Frame }
+import ./money { dollars }
+import ./paint { bold, ink }
+import ./trip { Trip }
+
+pub fn draw(edit frame: Frame, row: Int, current: Trip) {
+  draw_pockets(edit frame, row, current)
+  draw_tally(edit frame, row + 1, current)
+}
+
+// The next piece to spill comes first. Those that the next flip would spill are spelled out.
+fn draw_pockets(edit frame: Frame, row: Int, current: Trip) {
+  frame.put(2, row, "Next out ", ink(paint.gray))
+  if current.purse.pockets.is_empty() {
+    frame.append("nothing: your pockets are empty", ink(paint.red))
+  }
+
+  for index, kind in current.purse.pockets.reversed() {
+    frame.append("{paint.money_glyph(kind)} ", paint.money_style(kind))
+    if index < trip.pieces_per_flip {
+      frame.append("{kind.label} {kind.grams}g".pad_end(9), ink(paint.white))
+    }
+  }
+}
+
+fn draw_tally(edit frame: Frame, row: Int, current: Trip) {
+  tally = current.purse.tally()
+  frame.put(2, row, "Pockets {dollars(tally.in_pockets)}", bold(paint.gold))
+  for (place, cents, color) in [
+    ("air", tally.in_air, paint.cyan),
+    ("ground", tally.on_ground, paint.white),
+    ("lost", tally.lost, paint.red),
+  ] {
+    frame.append("  +  ", ink(paint.gray))
+    frame.append("{place} {dollars(cents)}", ink(if cents > 0 { color } else { paint.gray }))
+  }
+
+  frame.append("  =  {dollars(current.purse.starting_cents)}", ink(paint.gray))
+}
