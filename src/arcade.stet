@@ -1,5 +1,7 @@
 // The layout of an arcade: what's in the way, and where the shop is.
-import ./space { Area }
+import ./money { Loose }
+import ./space { Area, Side }
+import ./switches { Switch }
 
 const shop_width = 26
 const doorway_height = 4
@@ -24,7 +26,7 @@ pub fn shelf(column: Int, row: Int, width: Int) -> Obstacle {
   Obstacle { look: :shelf, area: Area { column, row, width } }
 }
 
-pub data Arcade { obstacles: List<Obstacle> = [], shop_column: Int }
+pub data Arcade { obstacles: List<Obstacle> = [], switches: List<Switch> = [], shop_column: Int }
 
 // The wall above the shop's doorway.
 pub fn Arcade.shop_front(self) -> Area {
@@ -40,4 +42,14 @@ pub fn Arcade.blocks(self, area: Area) -> Bool {
     or area.right() > @counter_column()
     or area.overlaps(@shop_front())
     or @obstacles.any(obstacle => obstacle.area.overlaps(area))
+    or @switches.any(switch => not switch.is_open and switch.gate().overlaps(area))
+}
+
+pub fn Arcade.weigh_switches(edit self, loose: [Loose], gravity: Side) {
+  claim @switches.size == (old @switches).size
+  claim every at in 0..@switches.size {
+    switches.obeys_weight((old @switches)[at], @switches[at], loose, gravity)
+  }
+
+  for edit switch in @switches { switch.weigh(loose, gravity) }
 }

@@ -4,6 +4,7 @@ import ./money { Kind, Loose }
 import ./space { Body, Side }
 
 const rolling_friction = 5
+const belt_speed = 90
 const paper_drag = 4
 
 // The backward drift that a bill settles into, which it sways around.
@@ -24,13 +25,18 @@ pub fn launch(kind: Kind, child: Body) -> Body {
 // Returns where a piece is after the tick with this number.
 pub fn step(piece: Loose, gravity: Side, layout: Arcade, tick: Size) -> Body {
   var body = piece.body
-  body.x_speed = x_speed(piece, tick)
+  body.x_speed = x_speed(piece, layout, tick)
   body.pull(gravity, piece.kind.pull, piece.kind.top_speed)
   body.move(gravity, area => layout.blocks(area))
   body
 }
 
-fn x_speed(piece: Loose, tick: Size) -> Int {
+fn x_speed(piece: Loose, layout: Arcade, tick: Size) -> Int {
+  for switch in layout.switches {
+    if piece.body.rests_in(switch.plate()) { return 0 }
+    if piece.body.rests_in(switch.belt()) { return belt_speed }
+  }
+
   speed = piece.body.x_speed
   match (piece.kind.is_paper(), piece.body.is_grounded) {
     (true, true) => 0

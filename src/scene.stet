@@ -5,6 +5,7 @@ import ./money { Loose }
 import ./paint { bold, ink }
 import ./scenery { Stage }
 import ./space { Area }
+import ./switches { Switch }
 import ./trip { Trip }
 
 // Returns the visible part of the arcade, with a row each for the ceiling and the floor.
@@ -13,10 +14,40 @@ pub fn draw(trip: Trip) -> Frame {
   left = min(trip.shutter_column(), trip.arcade.end_column() - paint.columns)
   var stage = Stage { frame: paint.blank(paint.columns, space.rows + 2), left, ticks: trip.ticks }
   scenery.draw(edit stage, trip.arcade, trip.gravity)
+  for switch in trip.arcade.switches {
+    draw_switch(edit stage, switch, switch.load(trip.purse.loose, trip.gravity))
+  }
+
   draw_child(edit stage, trip)
   for piece in trip.purse.loose { draw_money(edit stage, piece) }
   draw_shutter(edit stage, trip.shutter_column())
   stage.frame
+}
+
+fn draw_switch(edit stage: Stage, switch: Switch, load: Int) {
+  (belt, plate, gate) = (switch.belt(), switch.plate(), switch.gate())
+  surface_row = belt.row + switch.side.sign
+  for column in belt.column..belt.right() {
+    glyph = if (column - stage.ticks / 2).floor_mod(3) == 0 { ">" } else { " " }
+    stage.put(column, surface_row, glyph, bold(paint.gold, on: paint.shadow))
+  }
+
+  color = if switch.is_open { paint.green } else { paint.red }
+  stage.fill(Area { ..plate, row: surface_row }, "█", ink(color))
+  reading = if switch.is_open { " OPEN " } else { " {load}/{switch.grams_needed}g " }
+  stage.put(plate.right(), surface_row, reading, bold(color))
+
+  if switch.is_open {
+    stage.fill(Area { ..gate, width: 1 }, ":", ink(22))
+  } else {
+    stage.fill(gate, "╬", ink(color))
+    stage.put(
+      gate.column - 1,
+      space.rows / 2,
+      " {switch.grams_needed}g ",
+      bold(paint.night, on: color),
+    )
+  }
 }
 
 fn draw_money(edit stage: Stage, piece: Loose) {

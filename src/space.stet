@@ -53,6 +53,11 @@ pub fn Body.area(self) -> Area {
   Area { column: @column(), row: @row(), width: @width, height: @height }
 }
 
+// Whether the body is on the ground, with its top left cell in `area`.
+pub fn Body.rests_in(self, area: Area) -> Bool {
+  @is_grounded and area.overlaps(Area { column: @column(), row: @row() })
+}
+
 // Speeds the body up toward `gravity`, as far as `top_speed`.
 pub fn Body.pull(edit self, gravity: Side, acceleration: Int, top_speed: Int) {
   @y_speed = gravity.sign * min(gravity.sign * @y_speed + acceleration, top_speed)

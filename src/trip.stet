@@ -5,6 +5,7 @@ import ./flight
 import ./money { Kind }
 import ./purse { Purse }
 import ./space { Side }
+import ./switches
 
 const start_column = 30
 
@@ -51,6 +52,7 @@ pub fn Trip.flip(edit self) {
   // Every flip spills the last piece that was pocketed, if there is one.
   claim @purse.pockets == (old @purse.pockets)[..max((old @purse.pockets).size - 1, 0)]
   claim @purse.starting_cents == old @purse.starting_cents
+  claim @arcade == old @arcade
 
   @gravity = @gravity.opposite()
   @child.start_somersault()
@@ -71,6 +73,12 @@ pub fn Trip.tick(edit self) {
 
   claim @purse.starting_cents == old @purse.starting_cents
 
+  // A switch opens exactly when enough weight lies on its plate.
+  claim @arcade.switches.size == (old @arcade.switches).size
+  claim every at in 0..@arcade.switches.size {
+    switches.obeys_weight((old @arcade.switches)[at], @arcade.switches[at], @purse.loose, @gravity)
+  }
+
   @ticks += 1
   @child.tick(@gravity, @arcade)
   @shutter_x = max(@shutter_x + shutter_speed, @child.body.x - longest_lead)
@@ -83,6 +91,7 @@ pub fn Trip.tick(edit self) {
   }
 
   @purse.lose_behind(@shutter_column())
+  @arcade.weigh_switches(@purse.loose, @gravity)
 }
 
 fn Trip.spill(edit self) { @purse.spill(kind => flight.launch(kind, @child.body)) }

@@ -1,5 +1,6 @@
 import ./arcade as layout
 import ./child as child_rules
+import ./switches { Switch }
 
 const empty = Arcade { shop_column: 200 }
 
@@ -96,4 +97,30 @@ test "doubling back saves the bill" {
   }
 
   expect trip.purse.pockets == [:one_dollar]
+}
+
+// Walks up to a gate whose switch is on the floor and needs 11 grams, and flips there twice.
+fn pay_at_gate(take pockets: List<Kind>) -> Trip {
+  var trip = Trip.new(Arcade { ..empty, switches: [Switch(50, :floor, 11)] }, pockets)
+  trip.wait(60)
+  trip.flip()
+  trip.flip()
+  trip
+}
+
+test "coins ride the belt to the plate and open the gate, and are picked up beyond it" {
+  var trip = pay_at_gate([:nickel, :quarter])
+  expect trip.finish() == :at_counter and trip.purse.tally().in_pockets == 30
+}
+
+test "bills are too light to open a gate" {
+  var trip = pay_at_gate([:five_dollars, :one_dollar, :one_dollar])
+  expect trip.finish() == :shut_in and not trip.arcade.switches[0].is_open
+}
+
+test "a switch on the ceiling opens from afar, before the child gets to its gate" {
+  var trip = Trip.new(Arcade { ..empty, switches: [Switch(60, :ceiling, 11)] }, [:half_dollar])
+  trip.flip()
+  trip.wait(50)
+  expect trip.arcade.switches[0].is_open and trip.child.body.area().right() < 55
 }

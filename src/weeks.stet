@@ -1,6 +1,7 @@
 // The arcade as it's laid out in each week of the game.
 import ./arcade { Arcade, cabinet, sign }
 import ./money { Kind }
+import ./switches { Switch }
 
 // Ten dollars, in the order that it's pocketed.
 pub const pocket_money: List<Kind> = [
@@ -32,8 +33,9 @@ pub fn Week.number(self) -> Int { Int(self) + 1 }
 pub fn Week.arcade(self) -> Arcade {
   match self {
     :first => Arcade {
-      obstacles: [cabinet(70, 5), sign(120, 5), cabinet(170, 7), sign(215, 7)],
-      shop_column: 260,
+      obstacles: [cabinet(70, 5), sign(120, 5), cabinet(170, 7), sign(290, 7)],
+      switches: [Switch(265, :floor, 10)],
+      shop_column: 310,
     }
   }
 }

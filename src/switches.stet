@@ -1,0 +1,88 @@
+// A switch is a plate that opens a gate. The plate lies beyond the gate, out of the child's reach,
+// and a belt carries money to it through a slot that's too low for the child.
+import ./money { Loose }
+import ./space { Area, Side }
+
+const gate_width = 2
+const plate_width = 3
+const plate_distance = 9  // from the gate
+
+pub type Switch {
+  pub readonly gate_column: Int,
+  // The surface that has the belt, the slot and the plate.
+  pub readonly side: Side,
+  pub readonly grams_needed: Int,
+  // How far the belt reaches in front of the gate.
+  belt_lead: Size,
+  pub readonly is_open: Bool = false,
+}
+
+pub fn Switch.new(gate_column: Int, side: Side, grams_needed: Int, belt_lead: Size = 24) -> Switch {
+  claim not result.is_open and result.grams_needed == grams_needed
+
+  Switch { gate_column, side, grams_needed, belt_lead }
+}
+
+pub fn Switch.gate(self) -> Area {
+  row = if @side is :floor { 0 } else { 1 }
+  Area { column: @gate_column, row, width: gate_width, height: space.rows - 1 }
+}
+
+// The cells that money is in when it lies on the plate.
+pub fn Switch.plate(self) -> Area {
+  Area { column: @gate_column + plate_distance, row: @side.nearest_row, width: plate_width }
+}
+
+pub fn Switch.belt(self) -> Area {
+  start = @gate_column - @belt_lead
+  Area { column: start, row: @side.nearest_row, width: @plate().column - start }
+}
+
+// The weight on the plate, as the rule words it. It counts the pieces that have come to rest in
+// the plate's cells, and only while gravity presses them against it.
+pub spec fn weight_on(switch: Switch, loose: [Loose], gravity: Side) -> Int {
+  if gravity != switch.side { return 0 }
+  loose.sum(piece => if lies_on(switch, piece) { piece.kind.grams } else { 0 })
+}
+
+spec fn lies_on(switch: Switch, piece: Loose) -> Bool {
+  left = (switch.gate_column + plate_distance) * space.cell
+  top = if switch.side is :floor { (space.rows - 1) * space.cell } else { 0 }
+  piece.body.is_grounded
+    and left <= piece.body.x < left + plate_width * space.cell
+    and top <= piece.body.y < top + space.cell
+}
+
+pub fn Switch.load(self, loose: [Loose], gravity: Side) -> Int {
+  claim result == weight_on(self, loose, gravity)
+
+  if gravity != @side { return 0 }
+  plate = @plate()
+  var grams = 0
+  for at, piece in loose {
+    invariant grams == weight_on(self, loose[..at], gravity)
+
+    if piece.body.rests_in(plate) { grams += piece.kind.grams }
+  }
+
+  grams
+}
+
+// Whether `after` is `before`, opened if and only if enough weight lies on it.
+pub spec fn obeys_weight(before: Switch, after: Switch, loose: [Loose], gravity: Side) -> Bool {
+  after.is_open == (before.is_open or weight_on(before, loose, gravity) >= before.grams_needed)
+    and after.gate_column == before.gate_column
+    and after.side == before.side
+    and after.grams_needed == before.grams_needed
+}
+
+pub fn Switch.weigh(edit self, loose: [Loose], gravity: Side) {
+  claim obeys_weight(old self, self, loose, gravity)
+
+  // A switch that asks for any weight at all can't open while all the money is in the air.
+  claim if @grams_needed > 0 and loose.all(piece => not piece.body.is_grounded) {
+    @is_open == old @is_open
+  }
+
+  if @load(loose, gravity) >= @grams_needed { @is_open = true }
+}
