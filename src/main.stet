@@ -4,9 +4,8 @@ import io
 import screen_io { ScreenIo }
 import terminal
 import extra/term_ui as ui
-import ./trip { Trip }
+import ./game { Game }
 import ./view
-import ./weeks { Week }
 
 // Flip gravity to carry your pocket money through the arcade to the shop.
 data Options is cli.Cli {}
@@ -15,10 +14,10 @@ data Options is cli.Cli {}
 const time_to_stop = 5s
 
 // Takes over the terminal, runs the view until it ends, and then puts the terminal back.
-fn run_on_screen(edit trip: Trip) -> ui.Ending {
+fn run_on_screen(edit game: Game) -> ui.Ending {
   (ending, received) = terminal.full_screen(time_to_stop, screen => with ScreenIo = screen.io() {
     options = ui.Options { uses_mouse: false, uses_alt: false }
-    ui.run(edit trip, options, (edit draft, edit provider) => with ui.View = edit provider {
+    ui.run(edit game, options, (edit draft, edit provider) => with ui.View = edit provider {
       view.show(edit draft)
     })
   })
@@ -30,8 +29,8 @@ fn run_on_screen(edit trip: Trip) -> ui.Ending {
 
 fn main() -> u8 {
   _ = cli.read<Options>("pockets") catch e { return cli.report(e) }
-  var trip = Trip.new(Week.first.arcade(), weeks.pocket_money)
-  ending = run_on_screen(edit trip) catch e {
+  var game = Game.new()
+  ending = run_on_screen(edit game) catch e {
     return io.report(1, "pockets: can't use the terminal: {e}")
   }
 

@@ -1,22 +1,55 @@
-// What each key does, and which screen is shown.
+// What each key does, and where the screen goes on the terminal.
 import extra/term_ui as ui
-import extra/tui { Frame }
-import ./paint { ink }
-import ./scene
-import ./status
-import ./trip { Trip }
+import ./game { Game }
+import ./paint
+import ./screens
 
 const tick_time = 50ms
 
 // This runs again after every key or timer, so it changes the state only inside a handler.
-pub fn show(edit trip: Trip) {
+pub fn show(edit game: Game) {
   if pressed('q') { ui.quit() }
-  if trip.ending() is none { play(edit trip) }
-  ui.canvas((edit frame) => {
-    frame.put_frame(0, 0, scene.draw(trip))
-    status.draw(edit frame, 18, trip)
-    draw_keys(edit frame)
+  ui.with_size((columns, rows) => {
+    if columns < paint.columns or rows < paint.rows {
+      // Pausing twice is the same as pausing once, so this needs no handler.
+      game.pause()
+      ui.text("Make the terminal at least {paint.columns} by {paint.rows}, or press Q to quit.")
+      return
+    }
+
+    handle_events(edit game)
+    ui.canvas((edit frame) => {
+      frame.put_frame(0, 0, paint.blank(columns, rows))
+      frame.put_frame((columns - paint.columns) / 2, (rows - paint.rows) / 2, screens.draw(game))
+    })
   })
+}
+
+fn handle_events(edit game: Game) {
+  if pressed('r') { game.start_week(game.week) }
+  match game.phase {
+    :ready | :paused => if ui.is_pressed(:enter) or pressed('p') { game.resume() }
+    :playing => play(edit game)
+    :shut_in => if ui.is_pressed(:enter) { game.start_week(game.week) }
+    :shopping(_) => go_shopping(edit game)
+  }
+}
+
+fn play(edit game: Game) {
+  if pressed(' ') { game.trip.flip() }
+  if pressed_up() and game.trip.gravity is :floor { game.trip.flip() }
+  if pressed_down() and game.trip.gravity is :ceiling { game.trip.flip() }
+  if ui.is_pressed(:left) or pressed('a') { game.trip.steer(:back) }
+  if ui.is_pressed(:right) or pressed('d') { game.trip.steer(:swoop) }
+  if ui.every("tick", tick_time) { game.tick() }
+  if ui.is_pressed(:escape) or pressed('p') { game.pause() }
+}
+
+// Space does nothing here, since a player may still be flipping as the shop comes up.
+fn go_shopping(edit game: Game) {
+  if pressed_up() { game.browse(-1) }
+  if pressed_down() { game.browse(1) }
+  if ui.is_pressed(:enter) { game.toggle_selected() }
 }
 
 // Caps Lock makes no difference.
@@ -27,17 +60,3 @@ fn pressed(letter: Char) -> Bool {
 
 fn pressed_up() -> Bool { ui.is_pressed(:up) or pressed('w') }
 fn pressed_down() -> Bool { ui.is_pressed(:down) or pressed('s') }
-
-fn play(edit trip: Trip) {
-  if pressed(' ') { trip.flip() }
-  if pressed_up() and trip.gravity is :floor { trip.flip() }
-  if pressed_down() and trip.gravity is :ceiling { trip.flip() }
-  if ui.is_pressed(:left) or pressed('a') { trip.steer(:back) }
-  if ui.is_pressed(:right) or pressed('d') { trip.steer(:swoop) }
-  if ui.every("tick", tick_time) { trip.tick() }
-}
-
-fn draw_keys(edit frame: Frame) {
-  keys = "Space flip   ← double back   → swoop   Q quit"
-  paint.centered(edit frame, paint.rows - 1, keys, ink(paint.gray))
-}

@@ -1,14 +1,12 @@
-import ./weeks { Week }
+import ./arcade { Arcade }
+import ./trip { Trip }
 
 // A Session runs the view with no terminal.
-type Player {
-  trip: Trip = Trip.new(Week.first.arcade(), weeks.pocket_money),
-  session: ui.Session = ui.Session.new((80, 24)),
-}
+type Player { game: Game = Game.new(), session: ui.Session = ui.Session.new((80, 24)) }
 
 fn Player.screen(edit self) -> Text {
-  edit trip = @trip
-  @session.render((edit provider) => with ui.View = edit provider { show(edit trip) }).text()
+  edit game = @game
+  @session.render((edit provider) => with ui.View = edit provider { show(edit game) }).text()
 }
 
 fn Player.press(edit self, keys: Str) {
@@ -24,23 +22,76 @@ fn Player.wait(edit self, ticks: Int) {
   }
 }
 
-test "a flip puts the child on the ceiling, head down" {
+fn setting_off() -> Player {
   var player = Player {}
+  player.press("\r")
+  player
+}
+
+test "a flip puts the child on the ceiling, head down" {
+  var player = setting_off()
   player.press(each(" ", "w", "W", "\x1b[A"))
   player.wait(30)
-  expect player.trip.gravity is :ceiling and player.screen().contains(`\█/`)
+  expect player.game.trip.gravity is :ceiling and player.screen().contains(`\█/`)
 }
 
 test "holding Up flips only once" {
-  var player = Player {}
+  var player = setting_off()
   player.press("ww")
-  expect player.trip.gravity is :ceiling
+  expect player.game.trip.gravity is :ceiling
 }
 
 test "the screen says where the money is, and what will spill next" {
-  var player = Player {}
+  var player = setting_off()
   expect player.screen().contains("Next out © 25¢ 6g   @ 50¢ 11g  o 5¢ 5g")
   player.press(" ")
   expect player.screen().contains("Next out @ 50¢ 11g")
   expect player.screen().contains("$9.75  +  air $0.25  +  ground $0.00  +  lost $0.00  =  $10.00")
+}
+
+test "nothing moves or spills while the game is paused" {
+  var player = setting_off()
+  player.press("p ")
+  player.wait(10)
+  expect player.game.trip == Game.new().trip and player.screen().contains("Paused")
+  player.press("p")
+  player.wait(10)
+  expect player.game.trip.ticks == 10
+}
+
+test "a terminal that's too small pauses the game, and Q still quits" {
+  var player = setting_off()
+  player.session.resize(each((79, 24), (80, 23)))
+  player.wait(10)
+  expect player.game.trip.ticks == 0 and player.screen().contains("at least 80 by 24")
+  player.session.resize((120, 40))
+  expect player.screen().contains("Paused")
+  player.session.resize((1, 1))
+  player.press("q")
+  expect player.session.has_quit()
+}
+
+test "a child whom the shutter catches starts the week again" {
+  var player = setting_off()
+  player.wait(260)
+  expect player.screen().contains("The shutter caught you")
+  player.press("\r")
+  expect player.game == Game.new()
+}
+
+// Walks straight to the counter with $2.25.
+fn at_counter() -> Player {
+  var player = setting_off()
+  player.game.trip = Trip.new(Arcade { shop_column: 20 }, [:one_dollar, :one_dollar, :quarter])
+  player.wait(15)
+  player
+}
+
+test "the shop sells only what the money at the counter covers" {
+  var player = at_counter()
+  expect player.screen().contains("You put $2.25")
+  player.press("sss\rw\rww\r")
+  screen = player.screen()
+  expect screen.contains("[x] Comic") and screen.contains("-  Star") and screen.contains("[x] Gum")
+  expect screen.contains("$0.20 left to spend")
 }

@@ -1,0 +1,54 @@
+// The whole game: which week it is, and which part of it the player is in.
+import ./shop { Basket, Item }
+import ./trip { Trip }
+import ./weeks { Week }
+
+pub type Phase = ready | playing | paused | shut_in | shopping(Basket)
+
+pub type Game {
+  pub readonly week: Week,
+  pub trip: Trip,
+  pub readonly phase: Phase = :ready,
+  pub readonly selected: Item = :gumball,
+}
+
+pub fn Game.new() -> Game { Game { week: :first, trip: new_trip(:first) } }
+
+fn new_trip(week: Week) -> Trip { Trip.new(week.arcade(), weeks.pocket_money) }
+
+pub fn Game.start_week(edit self, week: Week) {
+  (@week, @trip, @phase, @selected) = (week, new_trip(week), :ready, :gumball)
+}
+
+pub fn Game.resume(edit self) {
+  if @phase is :ready | :paused { @phase = :playing }
+}
+
+pub fn Game.pause(edit self) {
+  if @phase is :playing { @phase = :paused }
+}
+
+pub fn Game.tick(edit self) {
+  require @phase is :playing
+
+  // What the child can spend is exactly what's in the pockets at the counter.
+  claim if @phase is :shopping(basket) {
+    basket.budget == @trip.purse.pockets.sum(kind => kind.cents) and basket.items.is_empty()
+  }
+
+  @trip.tick()
+  ending = @trip.ending() else return
+  @phase = match ending {
+    :at_counter => :shopping(Basket.new(@trip.purse.tally().in_pockets))
+    :shut_in => :shut_in
+  }
+}
+
+// Moves along the shop's list, and around its ends.
+pub fn Game.browse(edit self, steps: Int) {
+  @selected = Item.all[(Int(@selected) + steps).floor_mod(Item.all.size)]
+}
+
+pub fn Game.toggle_selected(edit self) {
+  if edit @phase is :shopping(basket) { basket.toggle(@selected) }
+}

@@ -1,0 +1,59 @@
+// What the shop sells, and what the child has chosen.
+
+pub table Item | title: Str      | cents: Int | blurb: Str {
+  gumball      | "Gumball"       | 5          | "Tastes blue for about a minute."
+  jawbreaker   | "Jawbreaker"    | 40         | "Should last until next week."
+  stickers     | "Star stickers" | 95         | "For the ceiling, which you can reach."
+  comic        | "Comic"         | 200        | "Just as good upside down."
+  yo_yo        | "Yo-yo"         | 350        | "Goes down, comes up. You can relate."
+  squirt_gun   | "Squirt gun"    | 525        | "Mind which way the water falls."
+  robot        | "Tin robot"     | 750        | "Has magnetic feet, and no pockets."
+  kite         | "Dragon kite"   | 1000       | "Costs every cent you left home with."
+}
+
+// The shop has one of each item.
+pub type Basket { pub readonly budget: Size, pub readonly items: List<Item> = [] }
+  // Nobody buys more than they can pay for.
+  claim @items.sum(item => item.cents) <= @budget
+
+pub fn Basket.new(budget: Size) -> Basket {
+  claim result.budget == budget and result.items.is_empty()
+
+  Basket { budget }
+}
+
+pub fn Basket.change(self) -> Int {
+  claim result >= 0
+
+  @budget - @items.sum(item => item.cents)
+}
+
+pub fn Basket.can_afford(self, item: Item) -> Bool { item.cents <= @change() }
+
+// Puts the item back if it's in the basket, and otherwise adds it if the money covers it.
+pub fn Basket.toggle(edit self, item: Item) {
+  claim @budget == old @budget
+  claim if not (old @items).has(item) {
+    @items.has(item) == ((old @items).sum(held => held.cents) + item.cents <= @budget)
+  }
+
+  if @items.find(item) is some(at) {
+    _ = @items.remove(at)
+  } else if @can_afford(item) {
+    @items.push(item)
+  }
+}
+
+test "the exact price is enough, and a cent less isn't" {
+  var exact = Basket.new(350), short = Basket.new(349)
+  exact.toggle(:yo_yo)
+  short.toggle(:yo_yo)
+  expect exact.items == [:yo_yo] and exact.change() == 0
+  expect short.items.is_empty() and short.change() == 349
+}
+
+test "putting something back frees its price" {
+  var basket = Basket.new(400)
+  for item in [Item.gumball, :yo_yo, :comic, :yo_yo, :comic] { basket.toggle(item) }
+  expect basket.items == [:gumball, :comic] and basket.change() == 195
+}
