@@ -43,7 +43,7 @@ test "holding Up flips only once" {
 
 test "the screen says where the money is, and what will spill next" {
   var player = setting_off()
-  expect player.screen().contains("Next out © 25¢ 6g   @ 50¢ 11g  o 5¢ 5g")
+  expect player.screen().contains("Next out © 25¢ 6g   @ 50¢ 11g  $ $1 1g")
   player.press(" ")
   expect player.screen().contains("Next out @ 50¢ 11g")
   expect player.screen().contains("$9.75  +  air $0.25  +  ground $0.00  +  lost $0.00  =  $10.00")

@@ -1,0 +1,95 @@
+// These tests play each week through, with no more than four keys a second.
+import ./space { Area }
+import ./trip { Trip }
+
+const ticks_per_key = 5
+const beam_width = 150
+
+type Key = wait | flip | back | swoop
+
+fn Trip.play(edit self, key: Key) {
+  match key {
+    :wait => {}
+    :flip => @flip()
+    :back => @steer(:back)
+    :swoop => @steer(:swoop)
+  }
+
+  for _ in 0..ticks_per_key {
+    if @ending() is none { @tick() }
+  }
+}
+
+fn promise(attempt: Trip) -> Int {
+  x = attempt.child.body.x
+  x
+    + 4000 * attempt.arcade.switches.count(switch => switch.is_open)
+    - attempt.purse.loose.sum(piece => 200 + max(x - piece.body.x, 0))
+}
+
+// Searches for keys that bring every cent to the counter, keeping the best few attempts each time.
+fn has_perfect_route(week: Week) -> Bool {
+  var attempts: List<Trip> = [Trip.new(week.arcade(), pocket_money)]
+  while not attempts.is_empty() {
+    var longer = List<Trip>()
+    for attempt in attempts {
+      for key in Key.all {
+        var next = attempt
+        next.play(key)
+        if next.ending() == :at_counter and next.purse.tally().in_pockets == 1000 { return true }
+        if next.ending() is none and next.purse.lost.is_empty() { longer.push(next) }
+      }
+    }
+
+    longer.sort_by_int(attempt => -promise(attempt))
+    attempts.clear()
+    var seen = Set<(Int, Int, Int, Int)>()
+    for attempt in take longer {
+      body = attempt.child.body
+      outline = (body.column() / 2, body.row() / 3, attempt.gravity.sign, attempt.purse.loose.size)
+      if attempts.size < beam_width and not seen.has(outline) {
+        seen.add(outline)
+        attempts.push(attempt)
+      }
+    }
+  }
+
+  false
+}
+
+test "every week can be finished without losing a cent" {
+  set_time_limit(120s)
+  expect has_perfect_route(each(Week.all))
+}
+
+// What a beginner does next, which is to flip when something is in the way, tap twice at a gate
+// and hurry when the shutter is near. A beginner never goes back for anything.
+fn beginner_keys(attempt: Trip) -> List<Key> {
+  area = attempt.child.body.area()
+  ahead = Area { ..area, width: 9 }
+  if not attempt.child.body.is_grounded { return [:wait] }
+
+  for switch in attempt.arcade.switches {
+    if not switch.is_open and switch.side == attempt.gravity and switch.gate().overlaps(ahead) {
+      return [:flip, :flip, :wait, :wait, :wait, :wait, :wait, :wait]
+    }
+  }
+
+  is_in_shop = area.column >= attempt.arcade.shop_column - 3 and attempt.gravity is :floor
+  if attempt.arcade.blocks(ahead) and not is_in_shop { return [:flip] + List.filled(6, Key.wait) }
+  if area.column - attempt.shutter_column() < 25 { [:swoop] } else { [:wait] }
+}
+
+fn beginner_plays(week: Week) -> Trip {
+  var attempt = Trip.new(week.arcade(), pocket_money)
+  while attempt.ending() is none {
+    for key in beginner_keys(attempt) { attempt.play(key) }
+  }
+
+  attempt
+}
+
+test "a beginner gets through every week, with some of the money" {
+  attempt = beginner_plays(each(Week.all))
+  expect attempt.ending() == :at_counter and 0 < attempt.purse.tally().in_pockets < 1000
+}
