@@ -3,13 +3,17 @@ import ./shop { Basket, Item }
 import ./trip { Trip }
 import ./weeks { Week }
 
-pub type Phase = ready | playing | paused | shut_in | shopping(Basket)
+pub type Phase = title | ready | playing | paused | shut_in | shopping(Basket) | home
+
+// What the child took home from one week.
+pub data Haul { week: Week, basket: Basket }
 
 pub type Game {
   pub readonly week: Week,
   pub trip: Trip,
-  pub readonly phase: Phase = :ready,
+  pub readonly phase: Phase = :title,
   pub readonly selected: Item = :gumball,
+  pub readonly hauls: List<Haul> = [],
 }
 
 pub fn Game.new() -> Game { Game { week: :first, trip: new_trip(:first) } }
@@ -51,4 +55,11 @@ pub fn Game.browse(edit self, steps: Int) {
 
 pub fn Game.toggle_selected(edit self) {
   if edit @phase is :shopping(basket) { basket.toggle(@selected) }
+}
+
+// Pays for the basket, and goes on to the next week, or home after the last.
+pub fn Game.leave_shop(edit self) {
+  :shopping(basket) = @phase else return
+  @hauls.push(Haul { week: @week, basket })
+  if @week.next() is some(week) { @start_week(week) } else { @phase = :home }
 }

@@ -5,6 +5,7 @@ import ./game { Game, Phase }
 import ./paint { bold, ink }
 import ./scene
 import ./status
+import ./title
 import ./trip { Trip }
 
 const progress_width = 30
@@ -12,10 +13,9 @@ const progress_width = 30
 pub fn draw(game: Game) -> Frame {
   var frame = paint.blank(paint.columns, paint.rows)
   match game.phase {
-    :ready => draw_trip(edit frame, game, [
-      "Week {game.week.number()}: {game.week.title}",
-      "Press Enter to set off.",
-    ])
+    :title => title.draw(edit frame)
+    :home => title.draw_home(edit frame, game.hauls)
+    :ready => draw_trip(edit frame, game, [game.week.heading(), "Press Enter to set off."])
     :playing => draw_trip(edit frame, game, [])
     :paused => draw_trip(edit frame, game, ["Paused", "Press Enter to carry on."])
     :shut_in =>
@@ -29,13 +29,15 @@ pub fn draw(game: Game) -> Frame {
 }
 
 table keys(phase: Phase) -> Str {
+  :title                        => "Enter start   1-4 start at that week   Q quit"
+  :home                         => "Enter play again   Q quit"
   :ready or :playing or :paused => "Space flip   ← double back   → swoop   P pause   R restart   Q quit"
   :shut_in                      => "Enter try again   Q quit"
-  :shopping(_)                  => "↑↓ choose   Enter take or put back   R redo the week   Q quit"
+  :shopping(_)                  => "↑↓ choose   Enter take or put back   N pay and go   R redo the week   Q quit"
 }
 
 fn draw_trip(edit frame: Frame, game: Game, banner: [Text]) {
-  frame.put(2, 0, "Week {game.week.number()}: {game.week.title}", bold(paint.pink))
+  frame.put(2, 0, game.week.heading(), bold(paint.pink))
   draw_progress(edit frame, game.trip)
   frame.put_frame(0, 1, scene.draw(game.trip))
   status.draw(edit frame, 18, game.trip)

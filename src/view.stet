@@ -3,6 +3,7 @@ import extra/term_ui as ui
 import ./game { Game }
 import ./paint
 import ./screens
+import ./weeks { Week }
 
 const tick_time = 50ms
 
@@ -26,12 +27,21 @@ pub fn show(edit game: Game) {
 }
 
 fn handle_events(edit game: Game) {
-  if pressed('r') { game.start_week(game.week) }
+  if game.phase is not :title | :home and pressed('r') { game.start_week(game.week) }
   match game.phase {
+    :title => choose_week(edit game)
+    :home => if ui.is_pressed(:enter) { game = Game.new() }
     :ready | :paused => if ui.is_pressed(:enter) or pressed('p') { game.resume() }
     :playing => play(edit game)
     :shut_in => if ui.is_pressed(:enter) { game.start_week(game.week) }
     :shopping(_) => go_shopping(edit game)
+  }
+}
+
+fn choose_week(edit game: Game) {
+  if ui.is_pressed(:enter) { game.start_week(:first) }
+  for index, week in Week.all {
+    if pressed(Char(u8('1' + index))) { game.start_week(week) }
   }
 }
 
@@ -50,6 +60,7 @@ fn go_shopping(edit game: Game) {
   if pressed_up() { game.browse(-1) }
   if pressed_down() { game.browse(1) }
   if ui.is_pressed(:enter) { game.toggle_selected() }
+  if pressed('n') { game.leave_shop() }
 }
 
 // Caps Lock makes no difference.

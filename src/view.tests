@@ -24,7 +24,7 @@ fn Player.wait(edit self, ticks: Int) {
 
 fn setting_off() -> Player {
   var player = Player {}
-  player.press("\r")
+  player.press("\r\r")
   player
 }
 
@@ -76,22 +76,41 @@ test "a child whom the shutter catches starts the week again" {
   player.wait(260)
   expect player.screen().contains("The shutter caught you")
   player.press("\r")
-  expect player.game == Game.new()
+  expect player.game.trip == Game.new().trip and player.game.phase is :ready
 }
 
 // Walks straight to the counter with $2.25.
-fn at_counter() -> Player {
-  var player = setting_off()
-  player.game.trip = Trip.new(Arcade { shop_column: 20 }, [:one_dollar, :one_dollar, :quarter])
-  player.wait(15)
-  player
+fn Player.go_to_counter(edit self) {
+  @game.trip = Trip.new(Arcade { shop_column: 20 }, [:one_dollar, :one_dollar, :quarter])
+  @wait(15)
 }
 
 test "the shop sells only what the money at the counter covers" {
-  var player = at_counter()
+  var player = setting_off()
+  player.go_to_counter()
   expect player.screen().contains("You put $2.25")
   player.press("sss\rw\rww\r")
   screen = player.screen()
   expect screen.contains("[x] Comic") and screen.contains("-  Star") and screen.contains("[x] Gum")
   expect screen.contains("$0.20 left to spend")
+}
+
+test "a digit on the title screen starts at that week" {
+  var player = Player {}
+  player.press("3")
+  expect player.screen().contains("Week 3: Pinball Alley")
+}
+
+test "the weeks follow each other, and end at home with what was bought" {
+  var player = setting_off()
+  for week in Week.all {
+    expect player.game.week == week and player.game.trip.purse.tally().in_pockets == 1000
+    player.go_to_counter()
+    player.press(if week is :fourth { "\rs\rn" } else { "n\r" })
+  }
+
+  expect player.screen().count("$2.25 reached") == 4 and player.screen().count("Just looking") == 3
+  expect player.screen().contains("Gumball, Jawbreaker")
+  player.press("\r")
+  expect player.game == Game.new()
 }

@@ -31,7 +31,7 @@ pub table Week | title: Str {
   fourth       | "Closing Time"
 }
 
-pub fn Week.number(self) -> Int { Int(self) + 1 }
+pub fn Week.heading(self) -> Text { "Week {Int(self) + 1}: {@title}" }
 
 pub fn Week.next(self) -> Week? { Week.all.get(Int(self) + 1) }
 
