@@ -8,12 +8,18 @@ pub type Phase = title | ready | playing | paused | shut_in | shopping(Basket) |
 // What the child took home from one week.
 pub data Haul { week: Week, basket: Basket }
 
+// Money that was just caught, and the tick of the trip when the last of it was.
+pub data Catch { cents: Int, tick: Size }
+
+const catch_shown_ticks = 15
+
 pub type Game {
   pub readonly week: Week,
   pub trip: Trip,
   pub readonly phase: Phase = :title,
   pub readonly selected: Item = :gumball,
   pub readonly hauls: List<Haul> = [],
+  pub readonly recent_catch: Catch? = none,
 }
 
 pub fn Game.new() -> Game { Game { week: :first, trip: new_trip(:first) } }
@@ -22,6 +28,7 @@ fn new_trip(week: Week) -> Trip { Trip.new(week.arcade(), weeks.pocket_money) }
 
 pub fn Game.start_week(edit self, week: Week) {
   (@week, @trip, @phase, @selected) = (week, new_trip(week), :ready, :gumball)
+  @recent_catch = none
 }
 
 pub fn Game.resume(edit self) {
@@ -40,11 +47,22 @@ pub fn Game.tick(edit self) {
     basket.budget == @trip.purse.pockets.sum(kind => kind.cents) and basket.items.is_empty()
   }
 
+  had = @trip.purse.tally().in_pockets
   @trip.tick()
+  @note_catch(@trip.purse.tally().in_pockets - had)
   ending = @trip.ending() else return
   @phase = match ending {
     :at_counter => :shopping(Basket.new(@trip.purse.tally().in_pockets))
     :shut_in => :shut_in
+  }
+}
+
+// Catches that follow each other quickly are shown as one sum.
+fn Game.note_catch(edit self, gained: Int) {
+  if gained > 0 {
+    @recent_catch = Catch { cents: gained + (@recent_catch?.cents else 0), tick: @trip.ticks }
+  } else if @recent_catch is some(last) and @trip.ticks - last.tick > catch_shown_ticks {
+    @recent_catch = none
   }
 }
 

@@ -9,7 +9,7 @@ import ./switches { Switch }
 import ./trip { Trip }
 
 // Returns the visible part of the arcade, with a row each for the ceiling and the floor.
-pub fn draw(trip: Trip) -> Frame {
+pub fn draw(trip: Trip, cents_caught: Int?) -> Frame {
   // The scrolling stops once the shop is in view, and the shutter carries on across the screen.
   left = min(trip.shutter_column(), trip.arcade.end_column() - paint.columns)
   var stage = Stage { frame: paint.blank(paint.columns, space.rows + 2), left, ticks: trip.ticks }
@@ -18,6 +18,7 @@ pub fn draw(trip: Trip) -> Frame {
     draw_switch(edit stage, switch, switch.load(trip.purse.loose, trip.gravity))
   }
 
+  if cents_caught is some(cents) { draw_catch(edit stage, trip.child.body.area(), cents) }
   draw_child(edit stage, trip)
   for piece in trip.purse.loose { draw_money(edit stage, piece) }
   draw_shutter(edit stage, trip.shutter_column())
@@ -48,6 +49,12 @@ fn draw_switch(edit stage: Stage, switch: Switch, load: Int) {
       bold(paint.night, on: color),
     )
   }
+}
+
+// The sum goes on whichever side of the child has room.
+fn draw_catch(edit stage: Stage, body: Area, cents: Int) {
+  row = if body.row < space.rows / 2 { body.bottom() } else { body.row - 1 }
+  stage.put(body.column - 1, row, "+{money.dollars(cents)}", bold(paint.green))
 }
 
 fn draw_money(edit stage: Stage, piece: Loose) {

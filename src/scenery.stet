@@ -34,7 +34,7 @@ pub fn draw(edit stage: Stage, layout: Arcade, gravity: Side) {
 fn draw_far_lights(edit stage: Stage) {
   for across in 0..paint.columns {
     far = across + stage.left / 3
-    row = (far * far * 7 + far * 3).floor_mod(47)
+    row = (far * far * 7 + far * 3).floor_mod(79)
     if row < space.rows { stage.put(stage.left + across, row, ".", ink(paint.shadow)) }
   }
 }
@@ -56,23 +56,32 @@ fn draw_obstacle(edit stage: Stage, obstacle: Obstacle, index: Size) {
   color = neon[index % neon.size]
   match obstacle.look {
     :cabinet => {
-      stage.fill(area, " ", ink(color, on: 54))
-      stage.put(area.column, area.row, "▀".repeat(area.width), ink(color, on: 54))
+      draw_box(edit stage, area, ink(color, on: 54))
+      stage.put(area.column, area.row, "╔{"═".repeat(area.width - 2)}╗", ink(color, on: 54))
       game = attract_loop[(stage.ticks / 5 + index) % attract_loop.size]
       stage.caption(area, area.row + 1, game, bold(paint.white, on: 16))
       stage.caption(area, area.row + 2, "┴ ::", ink(color, on: 54))
     }
     :sign => {
-      stage.fill(area, "║", ink(color, on: 17))
-      inside = Area { ..area, column: area.column + 1, width: area.width - 2 }
-      stage.fill(inside, " ", ink(color, on: 17))
-      stage.put(area.column, area.bottom() - 1, "╚{"═".repeat(inside.width)}╝", ink(color, on: 17))
+      draw_box(edit stage, area, ink(color, on: 17))
+      stage.put(
+        area.column,
+        area.bottom() - 1,
+        "╚{"═".repeat(area.width - 2)}╝",
+        ink(color, on: 17),
+      )
       glow = if (stage.ticks / 10 + index) % 2 == 0 { color } else { paint.white }
       word = sign_words[index % sign_words.size]
       stage.caption(area, area.bottom() - 3, word, bold(glow, on: 17))
     }
     :shelf => stage.fill(area, "▓", ink(color))
   }
+}
+
+// The sides are lines, so that an obstacle still shows on a terminal with no colors.
+fn draw_box(edit stage: Stage, area: Area, style: Style) {
+  stage.fill(area, "║", style)
+  stage.fill(Area { ..area, column: area.column + 1, width: area.width - 2 }, " ", style)
 }
 
 fn draw_shop(edit stage: Stage, layout: Arcade) {

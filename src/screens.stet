@@ -39,7 +39,7 @@ table keys(phase: Phase) -> Str {
 fn draw_trip(edit frame: Frame, game: Game, banner: [Text]) {
   frame.put(2, 0, game.week.heading(), bold(paint.pink))
   draw_progress(edit frame, game.trip)
-  frame.put_frame(0, 1, scene.draw(game.trip))
+  frame.put_frame(0, 1, scene.draw(game.trip, game.recent_catch?.cents))
   status.draw(edit frame, 18, game.trip)
   if not banner.is_empty() { draw_banner(edit frame, banner) }
 }

@@ -1,5 +1,6 @@
-// Draws the rows under the arcade, which say where the money is.
+// Draws the rows under the arcade, which say where the money is and what to do next.
 import extra/tui { Frame }
+import ./hints
 import ./money { dollars }
 import ./paint { bold, ink }
 import ./trip { Trip }
@@ -7,6 +8,10 @@ import ./trip { Trip }
 pub fn draw(edit frame: Frame, row: Int, current: Trip) {
   draw_pockets(edit frame, row, current)
   draw_tally(edit frame, row + 1, current)
+  if hints.hint(current) is some(hint) {
+    color = if hint is :hurry { paint.red } else { paint.cyan }
+    paint.centered(edit frame, row + 3, hint.text, ink(color))
+  }
 }
 
 // The next piece to spill comes first. Those that the next flip would spill are spelled out.

@@ -114,3 +114,13 @@ test "the weeks follow each other, and end at home with what was bought" {
   player.press("\r")
   expect player.game == Game.new()
 }
+
+test "a catch is shown beside the child for a moment" {
+  var player = setting_off()
+  player.game.trip = Trip.new(Arcade { shop_column: 200 }, [:quarter])
+  player.press(" ")
+  while player.game.trip.purse.pockets.is_empty() { player.wait(1) }
+  expect player.screen().contains("+$0.25")
+  player.wait(20)
+  expect not player.screen().contains("+$0.25")
+}
