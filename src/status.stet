@@ -22,7 +22,8 @@ fn draw_pockets(edit frame: Frame, row: Int, current: Trip) {
   }
 
   for index, kind in current.purse.pockets.reversed() {
-    frame.append("{paint.money_glyph(kind)} ", paint.money_style(kind))
+    frame.append(paint.money_glyph(kind), paint.money_style(kind))
+    frame.append(" ", ink(paint.white))
     if index < trip.pieces_per_flip {
       frame.append("{kind.label} {kind.grams}g".pad_end(9), ink(paint.white))
     }
