@@ -124,3 +124,29 @@ test "a catch is shown beside the child for a moment" {
   player.wait(20)
   expect not player.screen().contains("+$0.25")
 }
+
+// A key that the screen listens for, and how many ticks to wait after it.
+type Press { choice: u8, pause: Int } where 0 <= pause <= 12
+
+test "no keys can break the screen" (presses: List<Press>) {
+  set_time_limit(120s)
+  var player = Player {}
+  _ = player.screen()
+  for press in presses.first_items(30) {
+    events = player.session.active_events()
+    player.session.send_event(events[press.choice % events.size])
+    player.wait(press.pause)
+    if player.session.has_quit() { return }
+    expect player.screen().contains("Q quit")
+  }
+}
+
+test "every week can be drawn from its first column to its last" {
+  var game = Game.new()
+  week = each(Week.all)
+  game.start_week(week)
+  while game.trip.shutter_column() < week.arcade().end_column() {
+    for _ in 0..20 { game.trip.tick() }
+    expect screens.draw(game).text().contains("=  $10.00")
+  }
+}

@@ -1,20 +1,24 @@
-// These tests play each week through, with no more than four keys a second.
+// These tests play each week through, as an expert, a beginner and at random.
+import random
 import ./space { Area }
 import ./trip { Trip }
 
-const ticks_per_key = 5
+const ticks_per_key = 5  // four keys a second
 const beam_width = 150
 
 type Key = wait | flip | back | swoop
 
-fn Trip.play(edit self, key: Key) {
+fn Trip.press(edit self, key: Key) {
   match key {
     :wait => {}
     :flip => @flip()
     :back => @steer(:back)
     :swoop => @steer(:swoop)
   }
+}
 
+fn Trip.play(edit self, key: Key) {
+  @press(key)
   for _ in 0..ticks_per_key {
     if @ending() is none { @tick() }
   }
@@ -92,4 +96,43 @@ fn beginner_plays(week: Week) -> Trip {
 test "a beginner gets through every week, with some of the money" {
   attempt = beginner_plays(each(Week.all))
   expect attempt.ending() == :at_counter and 0 < attempt.purse.tally().in_pockets < 1000
+}
+
+// Checks one moment of a trip against the rules, without asking the arcade what it blocks.
+fn expect_rules_hold(attempt: Trip) {
+  (layout, purse) = (attempt.arcade, attempt.purse)
+  var walls = layout.obstacles.map(obstacle => obstacle.area) + [layout.shop_front()]
+  for switch in layout.switches {
+    if not switch.is_open {
+      walls.push(switch.gate())
+      expect attempt.child.body.area().right() <= switch.gate_column
+    }
+  }
+
+  for body in purse.loose.map(piece => piece.body) + [attempt.child.body] {
+    area = body.area()
+    expect 0 <= area.row and area.bottom() <= 15 and area.right() <= layout.counter_column()
+    expect not walls.any(wall => wall.overlaps(area))
+  }
+
+  pieces = purse.pockets + purse.loose.map(piece => piece.kind) + purse.lost
+  expect pieces.sorted_by(kind => Int(kind)) == pocket_money.sorted_by(kind => Int(kind))
+}
+
+// Purely random keys would seldom pass the first gate, so they interrupt a beginner's.
+test "in wild play nothing enters a wall, and every piece is somewhere" (week: Week, seed: u64) {
+  set_time_limit(120s)
+  var attempt = Trip.new(week.arcade(), pocket_money), rng = random.new(seed)
+  wildness = [3, 30, 300][rng.below(3)]
+  while attempt.ending() is none {
+    for key in beginner_keys(attempt) {
+      for tick in 0..ticks_per_key {
+        if attempt.ending() is not none { return }
+        if tick == 0 { attempt.press(key) }
+        if rng.below(wildness) == 0 { attempt.press(Key.all[rng.below(Key.all.size)]) }
+        attempt.tick()
+        expect_rules_hold(attempt)
+      }
+    }
+  }
 }
