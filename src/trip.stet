@@ -62,6 +62,9 @@ pub fn Trip.flip(edit self) {
 pub fn Trip.steer(edit self, stride: Stride) { @child.steer(stride) }
 
 pub fn Trip.tick(edit self) {
+  // Only a flip turns the child upside down.
+  claim if (old @child).is_upright() { @child.is_upright() }
+
   // Nothing leaves the pockets of a child who's upright.
   claim if @child.is_upright() { (old @purse.pockets).is_prefix_of(@purse.pockets) }
 
