@@ -13,3 +13,13 @@
 5. I can buy whatever the money that I brought to the counter covers, and no more.
 6. Neither I nor my money ever goes through a wall or a shut gate.
 7. Every week can be finished without losing a cent.
+
+## Other rules that a player would notice
+- A flip during a somersault starts it again, and spills another piece at once.
+- An upside-down child catches nothing. An upright one catches whatever is within one cell.
+- Pieces that are caught at the same moment are pocketed in the order that they spilled.
+- Money is lost when the shutter reaches it. The shutter is slower than a walk, but never more than 36 columns behind.
+- The trip ends when the child touches the counter upright. Money that's still loose then can't be spent.
+- Every week starts with the same $10. Change isn't carried over, and nothing is saved between runs.
+- The shop has one of each item each week.
+- A terminal smaller than 80 by 24 pauses the game.
