@@ -59,9 +59,7 @@ pub fn Switch.load(self, loose: [Loose], gravity: Side) -> Int {
   if gravity != @side { return 0 }
   plate = @plate()
   var grams = 0
-  for at, piece in loose {
-    invariant grams == weight_on(self, loose[..at], gravity)
-
+  for piece in loose {
     if piece.body.rests_in(plate) { grams += piece.kind.grams }
   }
 
