@@ -41,6 +41,37 @@ test "holding Up flips only once" {
   expect player.game.trip.gravity is :ceiling
 }
 
+test "Down brings the child back from the ceiling, and does nothing on the floor" {
+  var player = setting_off()
+  down = each("s", "S", "\x1b[B")
+  player.press(down)
+  expect player.game.trip == Game.new().trip
+  player.press(" {down}{down}")
+  expect player.game.trip.gravity is :floor and player.game.trip.purse.loose.size == 2
+}
+
+test "Left and A double back, and Right and D swoop" {
+  var player = setting_off()
+  (key, columns) = each(("\x1b[D", -6), ("a", -6), ("A", -6), ("\x1b[C", 8), ("d", 8), ("D", 8))
+  start = player.game.trip.child.body.column()
+  player.press(key)
+  player.wait(10)
+  expect player.game.trip.child.body.column() == start + columns
+  expect player.game.trip.purse == Game.new().trip.purse
+}
+
+test "a somersault takes three quarters of a second by the clock" {
+  var player = setting_off(), elapsed = 0ms
+  player.press(" ")
+  while not player.game.trip.child.is_upright() and elapsed < 1s {
+    player.session.advance(10ms)
+    _ = player.screen()
+    elapsed += 10ms
+  }
+
+  expect elapsed == 750ms
+}
+
 test "the screen says where the money is, and what will spill next" {
   var player = setting_off()
   expect player.screen().contains("Next out © 25¢ 6g   @ 50¢ 11g  $ $1 1g")
@@ -57,6 +88,14 @@ test "nothing moves or spills while the game is paused" {
   player.press("p")
   player.wait(10)
   expect player.game.trip.ticks == 10
+}
+
+test "P or Esc pauses, and P or Enter carries on" {
+  var player = setting_off()
+  player.press(each("p", "P", "\x1b"))
+  expect player.game.phase is :paused
+  player.press(each("p", "P", "\r"))
+  expect player.game.phase is :playing
 }
 
 test "a terminal that's too small pauses the game, and Q still quits" {
@@ -97,8 +136,96 @@ test "the shop sells only what the money at the counter covers" {
 
 test "a digit on the title screen starts at that week" {
   var player = Player {}
-  player.press("3")
-  expect player.screen().contains("Week 3: Pinball Alley")
+  (digit, title) =
+    each((1, "Loose Change"), (2, "Heavy Metal"), (3, "Pinball Alley"), (4, "Closing Time"))
+  player.press("{digit}")
+  expect player.screen().contains("Week {digit}: {title}")
+  expect player.game.trip.arcade == Week.all[digit - 1].arcade()
+}
+
+// Plays from the title screen until `week` is ready to start, buying a gumball in each shop.
+fn ready_for(week: Week) -> Player {
+  var player = Player {}
+  player.press("\r")
+  for _ in 0..Int(week) {
+    player.press("\r")
+    player.go_to_counter()
+    player.press("\rn")
+  }
+
+  expect player.game.week == week and player.game.hauls.size == Int(week)
+  player
+}
+
+type Interruption = playing | paused | shut_in | shopping
+
+// Sets off, and plays on until the game is in that phase.
+fn Player.play_until(edit self, interruption: Interruption) {
+  @press("\r ")
+  @wait(3)
+  match interruption {
+    :playing => expect @game.phase is :playing
+    :paused => {
+      @press("p")
+      expect @game.phase is :paused
+    }
+    :shut_in => {
+      while @game.trip.ending() is none { @game.trip.tick() }
+      @wait(1)
+      expect @game.phase is :shut_in
+    }
+    :shopping => {
+      @go_to_counter()
+      @press("s\r")
+      expect @game.phase is :shopping(_)
+    }
+  }
+}
+
+test "R restarts the week that's being played, and keeps what earlier weeks bought" {
+  var player = ready_for(each(Week.all))
+  at_start = player.game
+  player.play_until(each(Interruption.all))
+  player.press("r")
+  expect player.game == at_start
+}
+
+test "after the shutter, Enter tries the same week again" {
+  var player = ready_for(each(Week.all))
+  at_start = player.game
+  player.play_until(:shut_in)
+  player.press("\r")
+  expect player.game == at_start
+}
+
+test "R does nothing on the title screen or at home" {
+  var player = Player {}
+  player.press("r")
+  expect player.game == Game.new()
+  player.press("4\r")
+  player.go_to_counter()
+  player.press("nr")
+  expect player.game.phase is :home
+}
+
+test "the child can't be moved once play has stopped" {
+  var player = ready_for(:first)
+  player.play_until(each(Interruption.paused, :shut_in, :shopping))
+  stopped = player.game
+  player.press(" wsad")
+  player.wait(5)
+  expect player.game == stopped
+}
+
+test "the shop's list goes around its ends, and Enter puts an item back" {
+  var player = setting_off()
+  player.go_to_counter()
+  player.press("\x1b[A")
+  expect player.screen().contains(">   -  Dragon kite")
+  player.press("\x1b[B\r")
+  expect player.screen().contains(">  [x] Gumball") and player.screen().contains("$2.20 left")
+  player.press("\r")
+  expect player.screen().contains(">  [ ] Gumball") and player.screen().contains("$2.25 left")
 }
 
 test "the weeks follow each other, and end at home with what was bought" {
