@@ -80,6 +80,35 @@ test "the screen says where the money is, and what will spill next" {
   expect player.screen().contains("$9.75  +  air $0.25  +  ground $0.00  +  lost $0.00  =  $10.00")
 }
 
+test "the whole screen shows a spilled coin in its place beside the child" {
+  var player = setting_off()
+  player.press(" ")
+  player.wait(4)
+  (child, coin) = (player.game.trip.child.body, player.game.trip.purse.loose[0].body)
+  lines = player.screen().lines().map(line => line.char_list())
+
+  // The heading and the ceiling are above row 0, and the shutter is at the left edge.
+  left = player.game.trip.shutter_column()
+  expect lines[coin.row() + 2].find('©') == coin.column() - left
+  expect lines[child.row() + 3].find('█') == child.column() + 1 - left
+}
+
+test "the screen tells money in the air from money on the ground and money that's lost" {
+  var player = setting_off()
+  player.game.trip = Trip.new(Arcade { shop_column: 200 }, [:one_dollar, :half_dollar])
+  player.press(" ")
+  player.wait(20)
+  expect player.screen().contains("$0.00  +  air $1.00  +  ground $0.50  +  lost $0.00  =  $1.50")
+  player.wait(130)
+  expect player.screen().contains("$0.50  +  air $0.00  +  ground $0.00  +  lost $1.00  =  $1.50")
+}
+
+test "the title screen gives each piece's weight" {
+  var player = Player {}
+  expect player.screen().contains("• 10¢     o 5¢      © 25¢     @ 50¢     $ $1      $ $5")
+  expect player.screen().contains("  2g        5g        6g        11g       1g        1g")
+}
+
 test "nothing moves or spills while the game is paused" {
   var player = setting_off()
   player.press("p ")

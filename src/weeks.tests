@@ -1,28 +1,9 @@
 // These tests play each week through, as an expert, a beginner and at random.
 import random
-import ./space { Area }
+import ./bot { Key, beginner_keys, ticks_per_key }
 import ./trip { Trip }
 
-const ticks_per_key = 5  // four keys a second
 const beam_width = 150
-
-type Key = wait | flip | back | swoop
-
-fn Trip.press(edit self, key: Key) {
-  match key {
-    :wait => {}
-    :flip => @flip()
-    :back => @steer(:back)
-    :swoop => @steer(:swoop)
-  }
-}
-
-fn Trip.play(edit self, key: Key) {
-  @press(key)
-  for _ in 0..ticks_per_key {
-    if @ending() is none { @tick() }
-  }
-}
 
 fn promise(attempt: Trip) -> Int {
   x = attempt.child.body.x
@@ -39,7 +20,7 @@ fn has_perfect_route(week: Week) -> Bool {
     for attempt in attempts {
       for key in Key.all {
         var next = attempt
-        next.play(key)
+        bot.play(edit next, key)
         if next.ending() == :at_counter and next.purse.tally().in_pockets == 1000 { return true }
         if next.ending() is none and next.purse.lost.is_empty() { longer.push(next) }
       }
@@ -66,28 +47,10 @@ test "every week can be finished without losing a cent" {
   expect has_perfect_route(each(Week.all))
 }
 
-// What a beginner does next, which is to flip when something is in the way, tap twice at a gate
-// and hurry when the shutter is near. A beginner never goes back for anything.
-fn beginner_keys(attempt: Trip) -> List<Key> {
-  area = attempt.child.body.area()
-  ahead = Area { ..area, width: 9 }
-  if not attempt.child.body.is_grounded { return [:wait] }
-
-  for switch in attempt.arcade.switches {
-    if not switch.is_open and switch.side == attempt.gravity and switch.gate().overlaps(ahead) {
-      return [:flip, :flip, :wait, :wait, :wait, :wait, :wait, :wait]
-    }
-  }
-
-  is_in_shop = area.column >= attempt.arcade.shop_column - 3 and attempt.gravity is :floor
-  if attempt.arcade.blocks(ahead) and not is_in_shop { return [:flip] + List.filled(6, Key.wait) }
-  if area.column - attempt.shutter_column() < 25 { [:swoop] } else { [:wait] }
-}
-
 fn beginner_plays(week: Week) -> Trip {
   var attempt = Trip.new(week.arcade(), pocket_money)
   while attempt.ending() is none {
-    for key in beginner_keys(attempt) { attempt.play(key) }
+    for key in beginner_keys(attempt) { bot.play(edit attempt, key) }
   }
 
   attempt
@@ -128,8 +91,8 @@ test "in wild play nothing enters a wall, and every piece is somewhere" (week: W
     for key in beginner_keys(attempt) {
       for tick in 0..ticks_per_key {
         if attempt.ending() is not none { return }
-        if tick == 0 { attempt.press(key) }
-        if rng.below(wildness) == 0 { attempt.press(Key.all[rng.below(Key.all.size)]) }
+        if tick == 0 { bot.press(edit attempt, key) }
+        if rng.below(wildness) == 0 { bot.press(edit attempt, Key.all[rng.below(Key.all.size)]) }
         attempt.tick()
         expect_rules_hold(attempt)
       }

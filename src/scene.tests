@@ -1,0 +1,112 @@
+// These tests check that things are drawn where the rules have them.
+import extra/tui { Style }
+import ./arcade { Arcade }
+import ./bot
+import ./weeks { Week }
+
+data Cell { glyph: Char, style: Style }
+
+// A drawn scene. `left` is the arcade's column at its left edge.
+type Picture { cells: List<List<Cell>>, left: Int }
+
+// The left edge is worked out from where the shutter is drawn, and not by the scene's own sum.
+fn Picture.new(trip: Trip) -> Picture {
+  cells = draw(trip, none).runs().map(runs => {
+    runs.flat_map(run => run.text.char_list().map(glyph => Cell { glyph, style: run.style }))
+  })
+
+  shutter = Cell { glyph: '▓', style: ink(paint.red) }
+  shutter_at = cells[1].find(shutter) else panic("the shutter isn't in view")
+  Picture { cells, left: trip.shutter_column() - shutter_at }
+}
+
+fn Picture.at(self, column: Int, row: Int) -> Cell { @cells[row + 1][column - @left] }
+
+fn Picture.text(self, column: Int, row: Int, width: Int) -> Text {
+  @cells[row + 1][column - @left..][..width].map(cell => "{cell.glyph}").join("")
+}
+
+// A beginner's trip from the start to the counter, once a second.
+fn moments(week: Week) -> List<Trip> {
+  var trip = Trip.new(week.arcade(), weeks.pocket_money), seen = List<Trip>()
+  while trip.ending() is none {
+    for key in bot.beginner_keys(trip) {
+      bot.play(edit trip, key)
+      if trip.ticks % 20 == 0 { seen.push(trip) }
+    }
+  }
+
+  seen + [trip]
+}
+
+test "loose money is drawn in the cell that it's in" {
+  var pieces_seen = 0
+  for trip in moments(each(Week.all)) {
+    picture = Picture(trip)
+    for at, piece in trip.purse.loose {
+      area = piece.body.area()
+      is_covered = trip.purse.loose[at + 1..].any(later => later.body.area() == area)
+      if is_covered or area.column >= picture.left + 80 { continue }
+
+      cell = picture.at(area.column, area.row)
+      is_fluttering = cell.glyph == '~' and piece.kind.is_paper() and not piece.body.is_grounded
+      expect is_fluttering or "{cell.glyph}" == paint.money_glyph(piece.kind)
+      expect cell.style == paint.money_style(piece.kind)
+      pieces_seen += 1
+    }
+  }
+
+  expect pieces_seen > 20
+}
+
+test "the child is always in view, and drawn in the right cells" {
+  for trip in moments(each(Week.all)) {
+    middle = Area { column: trip.child.body.column() + 1, row: trip.child.body.row() + 1 }
+    if trip.purse.loose.any(piece => piece.body.area() == middle) { continue }
+
+    cell = Picture(trip).at(middle.column, middle.row)
+    expect cell.glyph is '█' | '-'
+    expect cell.style == bold(if trip.child.is_upright() { paint.cyan } else { paint.pink })
+  }
+}
+
+// Far lights, an open gate and a swoop's trail are all thin air.
+fn Cell.looks_empty(self) -> Bool {
+  @glyph is ' ' | '.' | ':' | '≡' and @style.background == :numbered(paint.night)
+}
+
+// The cells that show the child, money or the label that sticks out of a shut gate.
+fn foreground(trip: Trip) -> List<Area> {
+  labels = trip.arcade.switches
+    .filter(switch => not switch.is_open)
+    .map(switch => Area { column: switch.gate_column - 1, row: 7, width: 5 })
+  labels + trip.purse.loose.map(piece => piece.body.area()) + [trip.child.body.area()]
+}
+
+test "between the shutter and the counter, a cell looks empty just if nothing blocks it" {
+  for trip in moments(each(Week.all)) {
+    (picture, covered) = (Picture(trip), foreground(trip))
+    for column in trip.shutter_column() + 1..min(picture.left + 80, trip.arcade.counter_column()) {
+      for row in 0..space.rows {
+        spot = Area { column, row }
+        if picture.at(column, row).looks_empty() == trip.arcade.blocks(spot) {
+          expect covered.any(area => area.overlaps(spot))
+        }
+      }
+    }
+  }
+}
+
+test "a switch shows its belt and its plate, the weight so far, and then that it's open" {
+  (side, row) = each((space.Side.floor, 15), (space.Side.ceiling, -1))
+  (grams, reading) = each((12, "███ 11/12g"), (11, "███ OPEN "))
+  layout = Arcade { switches: [Switch(55, side, grams)], shop_column: 200 }
+  var trip = Trip.new(layout, [:half_dollar])
+  trip.flip()
+  if side is :floor { trip.flip() }
+  for _ in 0..50 { trip.tick() }
+
+  picture = Picture(trip)
+  expect picture.text(30, row, 34) == "═" + ">  ".repeat(11)
+  expect picture.text(64, row, reading.char_count()) == reading
+}
