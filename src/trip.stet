@@ -30,6 +30,8 @@ pub type Trip {
   shutter_x: Int = 0,
   pub readonly ticks: Size = 0,
 }
+  // The shutter is never more than 36 columns behind.
+  claim @child.body.x.floor_div(space.cell) - @shutter_x.floor_div(space.cell) <= 36
 
 // The last of `pockets` is the first to spill.
 pub fn Trip.new(take arcade: Arcade, take pockets: List<Kind>) -> Trip {
@@ -41,6 +43,12 @@ pub fn Trip.shutter_column(self) -> Int { @shutter_x.floor_div(space.cell) }
 
 // Returns none while the trip goes on.
 pub fn Trip.ending(self) -> Ending? {
+  // Money is still spilling from an upside-down child, so the counter waits for the somersault.
+  spec touches_counter = @child.body.column() + @child.body.width >= @arcade.counter_column()
+  claim (result == :at_counter) == (touches_counter and @child.somersault_left == 0)
+  claim (result == :shut_in)
+    == (result != :at_counter and @child.body.column() <= @shutter_x.floor_div(space.cell))
+
   area = @child.body.area()
   if area.right() >= @arcade.counter_column() and @child.is_upright() { return :at_counter }
   if area.column <= @shutter_column() { :shut_in } else { none }

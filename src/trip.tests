@@ -48,6 +48,56 @@ test "a child who walks through an empty arcade reaches the counter" {
   expect trip.finish() == :at_counter
 }
 
+test "a child who touches the counter upside down has to turn upright before the trip ends" {
+  var trip = Trip.new(Arcade { shop_column: 18 }, [])
+  trip.flip()
+  trip.flip()
+  trip.wait(2)
+  expect trip.child.body.area().right() == trip.arcade.counter_column()
+  for _ in 2..15 {
+    expect trip.ending() is none
+    trip.tick()
+  }
+
+  expect trip.ending() == :at_counter
+}
+
+test "a child who never stops flipping at the counter is shut in" {
+  var trip = Trip.new(Arcade { shop_column: 18 }, [])
+  while trip.ending() is none {
+    trip.flip()
+    trip.flip()
+    trip.tick()
+  }
+
+  expect trip.ending() == :shut_in
+}
+
+fn Trip.lead(self) -> Int { @child.body.column() - @shutter_column() }
+
+test "the shutter falls 36 columns behind a child who walks or swoops, and no further" {
+  var trip = Trip.new(Arcade { shop_column: 400 }, [])
+  stride = each(Stride.walk, :swoop)
+  expect trip.lead() == 30
+  for tick in 0..200 {
+    trip.steer(stride)
+    trip.tick()
+    expect if tick < 100 { trip.lead() <= 36 } else { trip.lead() == 36 }
+  }
+}
+
+test "the shutter keeps coming at a child who doubles back, and catches on touching" {
+  var trip = Trip.new(empty, [])
+  while trip.lead() > 0 {
+    expect trip.ending() is none
+    trip.steer(:back)
+    trip.tick()
+    expect trip.shutter_column() == trip.ticks * 28 / 100
+  }
+
+  expect trip.lead() == 0 and trip.ending() == :shut_in
+}
+
 test "a cabinet stops the child until the shutter comes" {
   var trip = Trip.new(Arcade { ..empty, obstacles: [layout.cabinet(50, 5)] }, [])
   expect trip.finish() == :shut_in and trip.child.body.area().right() == 50
