@@ -23,6 +23,7 @@ pub type Child {
   stride_left: Size = 0,
   pub readonly somersault_left: Size = 0,
 }
+  claim @body.width == size and @body.height == size
 
 // Returns a child who stands on the floor.
 pub fn Child.new(column: Int) -> Child {
@@ -34,6 +35,9 @@ pub fn Child.is_upright(self) -> Bool { @somersault_left == 0 }
 
 // The cells where the child can catch money, which go one past the body on every side.
 pub fn Child.reach(self) -> Area {
+  claim result.column == @body.column() - 1 and result.width == @body.width + 2
+  claim result.row == @body.row() - 1 and result.height == @body.height + 2
+
   Area { ..@body.area().shifted(-1, -1), width: size + 2, height: size + 2 }
 }
 

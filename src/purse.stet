@@ -7,6 +7,7 @@ pub type Purse {
   pub readonly starting_cents: Int,
   // In the order that they were pocketed.
   pub readonly pockets: List<Kind>,
+  // In the order that they spilled.
   pub readonly loose: List<Loose> = [],
   pub readonly lost: List<Kind> = [],
 }
@@ -28,6 +29,9 @@ pub fn Purse.new(take pockets: List<Kind>) -> Purse {
 pub fn Purse.tally(self) -> Tally {
   claim result.in_pockets + result.in_air + result.on_ground + result.lost == @starting_cents
   claim result.in_pockets == @pockets.sum(kind => kind.cents)
+  claim result.on_ground
+    == @loose.sum(piece => if piece.body.is_grounded { piece.kind.cents } else { 0 })
+  claim result.lost == @lost.sum(kind => kind.cents)
 
   var in_air = 0, on_ground = 0
   for at, piece in @loose {
@@ -54,6 +58,7 @@ pub fn Purse.spill(edit self, launch: fn(Kind) -> Body) {
       and old @pockets == @pockets + [@loose[@loose.size - 1].kind]
   }
 
+  claim (old @loose).is_prefix_of(@loose) and @lost == old @lost
   claim @starting_cents == old @starting_cents
 
   kind = @pockets.pop() else return
@@ -66,6 +71,12 @@ pub fn Purse.catch_within(edit self, reach: Area) {
   claim @pockets.size >= (old @pockets).size and @pockets[..(old @pockets).size] == old @pockets
   claim @starting_cents == old @starting_cents
 
+  // Just the pieces within reach are caught, and they're pocketed in the order that they spilled.
+  claim @pockets
+    == old @pockets + (old @loose).filter(piece => piece.body.meets(reach)).map(piece => piece.kind)
+  claim @loose == (old @loose).filter(piece => not piece.body.meets(reach))
+  claim @lost == old @lost
+
   caught = take_where(edit @loose, piece => reach.overlaps(piece.body.area()))
   @pockets.append(caught)
 }
@@ -73,6 +84,11 @@ pub fn Purse.catch_within(edit self, reach: Area) {
 // Gives up every loose piece that's in this column or to its left.
 pub fn Purse.lose_behind(edit self, column: Int) {
   claim @pockets == old @pockets and @starting_cents == old @starting_cents
+  claim @lost
+    == old @lost
+      + (old @loose).filter(piece => piece.body.column() <= column).map(piece => piece.kind)
+  claim @loose == (old @loose).filter(piece => piece.body.column() > column)
+  claim every piece in @loose { (old @loose).has(piece) }
 
   behind = take_where(edit @loose, piece => piece.body.column() <= column)
   @lost.append(behind)
@@ -80,6 +96,7 @@ pub fn Purse.lose_behind(edit self, column: Int) {
 
 pub fn Purse.move_loose(edit self, moved: fn(Loose) -> Body) {
   claim @pockets == old @pockets and @starting_cents == old @starting_cents
+  claim @loose.map(piece => piece.kind) == (old @loose).map(piece => piece.kind)
 
   for edit piece in @loose { piece.body = moved(piece) }
 }

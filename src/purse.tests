@@ -18,6 +18,14 @@ test "a piece that's caught again is the next to spill" {
   expect purse.loose.map(piece => piece.kind) == [:quarter, :one_dollar, :dime]
 }
 
+test "pieces that are caught together are pocketed in the order that they spilled" {
+  var purse = Purse.new([:one_dollar, :nickel, :five_dollars, :half_dollar, :dime])
+  for column in each([1, 2, 9, 3], [3, 2, 9, 1], [2, 2, 9, 2]) { purse.spill_at(column) }
+  purse.catch_within(Area { column: 1, row: 0, width: 3 })
+  expect purse.pockets == [:one_dollar, :dime, :half_dollar, :nickel]
+  expect purse.loose.map(piece => piece.kind) == [:five_dollars]
+}
+
 test "the tally puts each piece in its own place" {
   var purse = Purse.new([:five_dollars, :dime, :quarter, :nickel])
   purse.spill_at(3)

@@ -53,6 +53,12 @@ pub fn Body.area(self) -> Area {
   Area { column: @column(), row: @row(), width: @width, height: @height }
 }
 
+// Whether any of the body is in `area`. It's for claims, so that they needn't trust `overlaps`.
+pub spec fn Body.meets(self, area: Area) -> Bool {
+  area.column - @width < @x.floor_div(cell) < area.column + area.width
+    and area.row - @height < @y.floor_div(cell) < area.row + area.height
+}
+
 // Whether the body is on the ground, with its top left cell in `area`.
 pub fn Body.rests_in(self, area: Area) -> Bool {
   @is_grounded and area.overlaps(Area { column: @column(), row: @row() })

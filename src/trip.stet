@@ -84,6 +84,12 @@ pub fn Trip.tick(edit self) {
 
   claim @purse.starting_cents == old @purse.starting_cents
 
+  // Nothing stays loose within an upright child's reach, or where the shutter has been.
+  claim every piece in @purse.loose {
+    not (@child.is_upright() and piece.body.meets(@child.reach()))
+      and piece.body.column() > @shutter_column()
+  }
+
   // A switch opens exactly when enough weight lies on its plate.
   claim @arcade.switches.size == (old @arcade.switches).size
   claim every at in 0..@arcade.switches.size {
@@ -97,6 +103,7 @@ pub fn Trip.tick(edit self) {
 
   if @child.is_upright() {
     @purse.catch_within(@child.reach())
+    prove every piece in @purse.loose { not piece.body.meets(@child.reach()) }
   } else if @child.somersault_left % ticks_between_spills == 0 {
     @spill()
   }

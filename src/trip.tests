@@ -1,5 +1,6 @@
 import ./arcade as layout
 import ./child as child_rules
+import ./space { Body }
 import ./switches { Switch }
 
 const empty = Arcade { shop_column: 200 }
@@ -147,6 +148,59 @@ test "doubling back saves the bill" {
   }
 
   expect trip.purse.pockets == [:one_dollar]
+}
+
+// Returns an upright child who's well clear of the floor and the ceiling.
+fn in_mid_air(take pockets: List<Kind>) -> Trip {
+  var trip = Trip.new(empty, pockets)
+  while trip.child.body.row() > 6 { trip.child.tick(:ceiling, empty) }
+  trip
+}
+
+// Spills a piece so that after the next tick it's this far from the middle of the child.
+fn Trip.place(edit self, across: Int, down: Int) {
+  var later = copy @child
+  later.tick(@gravity, @arcade)
+  x = space.middle_of(later.body.column() + 1 + across)
+  y = space.middle_of(later.body.row() + 1 + down)
+  @purse.spill(_ => Body { x, y })
+}
+
+test "an upright child catches what's within one cell on any side, and nothing further" {
+  var trip = in_mid_air([:dime])
+  (across, down) = (each(-4..=4), each(-4..=4))
+  trip.place(across, down)
+  trip.tick()
+  expect (trip.purse.pockets == [:dime]) == (across.abs() <= 2 and down.abs() <= 2)
+}
+
+test "an upside-down child catches nothing, however near" {
+  var trip = in_mid_air([:dime])
+  trip.child.start_somersault()
+  trip.place(each(-2..=2), each(-2..=2))
+  trip.tick()
+  expect trip.purse.pockets.is_empty() and trip.purse.loose.size == 1
+}
+
+test "of the pieces that are caught in one tick, the last that spilled is the next to spill" {
+  var trip = in_mid_air([:quarter, :nickel, :one_dollar, :dime])
+  for across in [1, -2, 2] { trip.place(across, 0) }
+  trip.tick()
+  expect trip.purse.pockets == [:quarter, :dime, :one_dollar, :nickel]
+  trip.flip()
+  expect trip.purse.loose.map(piece => piece.kind) == [:nickel]
+}
+
+test "money is lost in the tick when the shutter reaches its column" {
+  var trip = Trip.new(empty, [:dime])
+  trip.place(-21, 1)
+  expect trip.purse.loose[0].body.column() == 10
+  while trip.shutter_column() < 10 {
+    expect trip.purse.lost.is_empty()
+    trip.tick()
+  }
+
+  expect trip.purse.lost == [:dime]
 }
 
 // Walks up to a gate whose switch is on the floor and needs 11 grams, and flips there twice.
