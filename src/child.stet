@@ -24,6 +24,7 @@ pub type Child {
   pub readonly somersault_left: Size = 0,
 }
   claim @body.width == size and @body.height == size
+  claim @somersault_left <= somersault_ticks
 
 // Returns a child who stands on the floor.
 pub fn Child.new(column: Int) -> Child {

@@ -33,6 +33,28 @@ pub type Trip {
   // The shutter is never more than 36 columns behind.
   claim @child.body.x.floor_div(space.cell) - @shutter_x.floor_div(space.cell) <= 36
 
+  // Whatever is done to a trip, nothing leaves the pockets of a child who's upright.
+  claim every pub method {
+    if @child.is_upright() { (old @purse.pockets).is_prefix_of(@purse.pockets) }
+  }
+
+  claim every pub method { @purse.starting_cents == old @purse.starting_cents }
+
+  // Only a flip reverses gravity, or turns the child upside down.
+  claim every pub method except [flip] {
+    @gravity == old @gravity and @child.somersault_left <= old @child.somersault_left
+  }
+
+  // Only a tick changes a switch, or moves, catches or loses anything.
+  claim every pub method except [tick] {
+    @arcade == old @arcade
+      and @child.body == old @child.body
+      and @shutter_x == old @shutter_x
+      and (old @purse.loose).is_prefix_of(@purse.loose)
+      and @purse.pockets.is_prefix_of(old @purse.pockets)
+      and @purse.lost == old @purse.lost
+  }
+
 // The last of `pockets` is the first to spill.
 pub fn Trip.new(take arcade: Arcade, take pockets: List<Kind>) -> Trip {
   Trip { arcade, child: Child.new(start_column), purse: Purse.new(pockets) }
@@ -56,25 +78,27 @@ pub fn Trip.ending(self) -> Ending? {
 
 pub fn Trip.flip(edit self) {
   claim @gravity != old @gravity and not @child.is_upright()
+  claim @child.somersault_left == 15
 
   // Every flip spills the last piece that was pocketed, if there is one.
   claim @purse.pockets == (old @purse.pockets)[..max((old @purse.pockets).size - 1, 0)]
-  claim @purse.starting_cents == old @purse.starting_cents
-  claim @arcade == old @arcade
 
   @gravity = @gravity.opposite()
   @child.start_somersault()
   @spill()
 }
 
-pub fn Trip.steer(edit self, stride: Stride) { @child.steer(stride) }
+pub fn Trip.steer(edit self, stride: Stride) {
+  claim @child.stride == stride and @child.somersault_left == old @child.somersault_left
+  claim @purse == old @purse
+
+  @child.steer(stride)
+}
 
 pub fn Trip.tick(edit self) {
-  // Only a flip turns the child upside down.
-  claim if (old @child).is_upright() { @child.is_upright() }
-
-  // Nothing leaves the pockets of a child who's upright.
-  claim if @child.is_upright() { (old @purse.pockets).is_prefix_of(@purse.pockets) }
+  // A somersault always comes to an end, and then the child stays upright.
+  claim @child.somersault_left == max(old @child.somersault_left - 1, 0)
+  claim @child.is_upright() == (@child.somersault_left == 0)
 
   // Upside down, the child catches nothing, and can only spill the last piece that was pocketed.
   claim if not @child.is_upright() {
@@ -82,7 +106,10 @@ pub fn Trip.tick(edit self) {
       and @purse.pockets.size >= (old @purse.pockets).size - 1
   }
 
-  claim @purse.starting_cents == old @purse.starting_cents
+  // A whole somersault spills two more pieces after the flip's own.
+  claim if not (old @purse.pockets).is_empty() {
+    (@purse.pockets.size < (old @purse.pockets).size) == (@child.somersault_left is 5 | 10)
+  }
 
   // Nothing stays loose within an upright child's reach, or where the shutter has been.
   claim every piece in @purse.loose {
