@@ -11,10 +11,12 @@ pub table Item | title: Str      | cents: Int | blurb: Str {
   kite         | "Dragon kite"   | 1000       | "Costs every cent you left home with."
 }
 
-// The shop has one of each item.
 pub type Basket { pub readonly budget: Size, pub readonly items: List<Item> = [] }
   // Nobody buys more than they can pay for.
   claim @items.sum(item => item.cents) <= @budget
+
+  // The shop has one of each item.
+  claim every item: Item { @items.count(held => held == item) <= 1 }
 
 pub fn Basket.new(budget: Size) -> Basket {
   claim result.budget == budget and result.items.is_empty()
@@ -24,6 +26,7 @@ pub fn Basket.new(budget: Size) -> Basket {
 
 pub fn Basket.change(self) -> Int {
   claim result >= 0
+  claim result + @items.sum(item => item.cents) == @budget
 
   @budget - @items.sum(item => item.cents)
 }
@@ -35,6 +38,17 @@ pub fn Basket.toggle(edit self, item: Item) {
   claim @budget == old @budget
   claim if not (old @items).has(item) {
     @items.has(item) == ((old @items).sum(held => held.cents) + item.cents <= @budget)
+  }
+
+  // An item can always be put back, and that frees its whole price.
+  claim if (old @items).has(item) {
+    not @items.has(item)
+      and @items.sum(held => held.cents) == (old @items).sum(held => held.cents) - item.cents
+  }
+
+  // No other item comes or goes.
+  claim every other: Item {
+    if other != item { @items.has(other) == (old @items).has(other) }
   }
 
   if @items.find(item) is some(at) {
@@ -56,4 +70,14 @@ test "putting something back frees its price" {
   var basket = Basket.new(400)
   for item in [Item.gumball, :yo_yo, :comic, :yo_yo, :comic] { basket.toggle(item) }
   expect basket.items == [:gumball, :comic] and basket.change() == 195
+}
+
+test "putting something back leaves the rest in order" {
+  chosen = [Item.comic, :gumball, :yo_yo, :stickers]
+  returned = each(chosen)
+  var basket = Basket.new(650)
+  for item in chosen { basket.toggle(item) }
+  basket.toggle(returned)
+  expect basket.items == chosen.filter(item => item != returned)
+  expect basket.change() == returned.cents
 }
