@@ -32,7 +32,12 @@ pub fn Child.new(column: Int) -> Child {
   Child { body: Body { x, y, width: size, height: size, is_grounded: true } }
 }
 
-pub fn Child.is_upright(self) -> Bool { @somersault_left == 0 }
+pub fn Child.is_upright(self) -> Bool {
+  // A trip's claims call this, so a slip here would change them along with the code.
+  claim result == (@somersault_left == 0)
+
+  @somersault_left == 0
+}
 
 // The cells where the child can catch money, which go one past the body on every side.
 pub fn Child.reach(self) -> Area {

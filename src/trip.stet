@@ -98,7 +98,6 @@ pub fn Trip.steer(edit self, stride: Stride) {
 pub fn Trip.tick(edit self) {
   // A somersault always comes to an end, and then the child stays upright.
   claim @child.somersault_left == max(old @child.somersault_left - 1, 0)
-  claim @child.is_upright() == (@child.somersault_left == 0)
 
   // Upside down, the child catches nothing, and can only spill the last piece that was pocketed.
   claim if not @child.is_upright() {
