@@ -2,9 +2,10 @@
 import ./money { Loose }
 import ./space { Area, Side }
 import ./switches { Switch }
+import ./walls
 
-const shop_width = 26
-const doorway_height = 4
+pub const shop_width = 26
+pub const doorway_height = 4
 pub const counter_width = 10
 
 pub type Look = cabinet | sign | shelf
@@ -37,6 +38,13 @@ pub fn Arcade.end_column(self) -> Int { @shop_column + shop_width }
 pub fn Arcade.counter_column(self) -> Int { @end_column() - counter_width }
 
 pub fn Arcade.blocks(self, area: Area) -> Bool {
+  claim result or walls.is_clear(self, area.column, area.row, area.width, area.height)
+
+  // Nothing is stopped by thin air.
+  claim if area.width == 1 and area.height == 1 {
+    result == walls.is_solid(self, area.column, area.row)
+  }
+
   area.row < 0
     or area.bottom() > space.rows
     or area.right() > @counter_column()

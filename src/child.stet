@@ -1,6 +1,7 @@
 // The child: walking, falling and turning upright.
 import ./arcade { Arcade }
 import ./space { Area, Body, Side }
+import ./walls
 
 const size = 3  // in cells, each way
 const fall_acceleration = 6
@@ -52,6 +53,8 @@ pub fn Child.start_somersault(edit self) { @somersault_left = somersault_ticks }
 pub fn Child.steer(edit self, stride: Stride) { (@stride, @stride_left) = (stride, stride_ticks) }
 
 pub fn Child.tick(edit self, gravity: Side, arcade: Arcade) {
+  claim if walls.has_room(arcade, old @body) { walls.is_clear_step(arcade, old @body, @body) }
+
   @body.x_speed = @stride.speed
   @body.pull(gravity, fall_acceleration, @stride.fall_speed)
   @body.move(gravity, area => arcade.blocks(area))

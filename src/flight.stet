@@ -2,6 +2,7 @@
 import ./arcade { Arcade }
 import ./money { Kind, Loose }
 import ./space { Body, Side }
+import ./walls
 
 const rolling_friction = 5
 const belt_speed = 90
@@ -24,6 +25,8 @@ pub fn launch(kind: Kind, child: Body) -> Body {
 
 // Returns where a piece is after the tick with this number.
 pub fn step(piece: Loose, gravity: Side, layout: Arcade, tick: Size) -> Body {
+  claim if walls.has_room(layout, piece.body) { walls.is_clear_step(layout, piece.body, result) }
+
   var body = piece.body
   body.x_speed = x_speed(piece, layout, tick)
   body.pull(gravity, piece.kind.pull, piece.kind.top_speed)

@@ -33,6 +33,10 @@ pub fn Area.overlaps(self, other: Area) -> Bool {
     and other.row < @bottom()
 }
 
+pub spec fn Area.has_cell(self, column: Int, row: Int) -> Bool {
+  @column <= column < @column + @width and @row <= row < @row + @height
+}
+
 // Something that moves and falls. `x` and `y` lie in its top left cell.
 pub data Body {
   x: Int,

@@ -28,6 +28,12 @@ pub fn Switch.gate(self) -> Area {
   Area { column: @gate_column, row, width: gate_width, height: space.rows - 1 }
 }
 
+// A shut gate fills its columns, all but the slot along the belt.
+pub spec fn Switch.bars(self, column: Int, row: Int) -> Bool {
+  slot_row = if @side is :floor { space.rows - 1 } else { 0 }
+  not @is_open and @gate_column <= column < @gate_column + gate_width and row != slot_row
+}
+
 // The cells that money is in when it lies on the plate.
 pub fn Switch.plate(self) -> Area {
   Area { column: @gate_column + plate_distance, row: @side.nearest_row, width: plate_width }
