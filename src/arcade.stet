@@ -59,5 +59,10 @@ pub fn Arcade.weigh_switches(edit self, loose: [Loose], gravity: Side) {
     switches.obeys_weight((old @switches)[at], @switches[at], loose, gravity)
   }
 
+  // No wall appears where something might be.
+  claim every column: Int, row: Int {
+    if walls.is_solid(self, column, row) { walls.is_solid(old self, column, row) }
+  }
+
   for edit switch in @switches { switch.weigh(loose, gravity) }
 }

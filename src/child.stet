@@ -3,7 +3,7 @@ import ./arcade { Arcade }
 import ./space { Area, Body, Side }
 import ./walls
 
-const size = 3  // in cells, each way
+pub const size = 3  // in cells, each way
 const fall_acceleration = 6
 
 // How long the child stays upside down after a flip.

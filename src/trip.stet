@@ -6,6 +6,7 @@ import ./money { Kind }
 import ./purse { Purse }
 import ./space { Side }
 import ./switches
+import ./walls
 
 const start_column = 30
 
@@ -30,6 +31,17 @@ pub type Trip {
   shutter_x: Int = 0,
   pub readonly ticks: Size = 0,
 }
+  // Neither the child nor any money is ever in a wall or a shut gate.
+  claim walls.has_room(@arcade, @child.body)
+  claim every piece in @purse.loose {
+    piece.body.width == 1 and piece.body.height == 1 and walls.has_room(@arcade, piece.body)
+  }
+
+  // The child never gets past a shut gate, by its slot or any other way.
+  claim every switch in @arcade.switches {
+    switch.is_open or @child.body.x.floor_div(space.cell) + @child.body.width <= switch.gate_column
+  }
+
   // The shutter is never more than 36 columns behind.
   claim @child.body.x.floor_div(space.cell) - @shutter_x.floor_div(space.cell) <= 36
 
@@ -57,6 +69,15 @@ pub type Trip {
 
 // The last of `pockets` is the first to spill.
 pub fn Trip.new(take arcade: Arcade, take pockets: List<Kind>) -> Trip {
+  proved require walls.is_clear(
+    arcade,
+    start_column,
+    space.rows - child.size,
+    child.size,
+    child.size,
+  )
+  proved require every switch in arcade.switches { start_column + child.size <= switch.gate_column }
+
   Trip { arcade, child: Child.new(start_column), purse: Purse.new(pockets) }
 }
 
@@ -82,6 +103,11 @@ pub fn Trip.flip(edit self) {
 
   // Every flip spills the last piece that was pocketed, if there is one.
   claim @purse.pockets == (old @purse.pockets)[..max((old @purse.pockets).size - 1, 0)]
+
+  // It comes out of the child, and so on the child's side of any wall.
+  claim every piece in @purse.loose[(old @purse.loose).size..] {
+    piece.body.meets(@child.body.area())
+  }
 
   @gravity = @gravity.opposite()
   @child.start_somersault()
@@ -116,6 +142,13 @@ pub fn Trip.tick(edit self) {
       and piece.body.column() > @shutter_column()
   }
 
+  // Nothing gets to the other side of a wall. A piece either took a step, or has just spilled.
+  claim walls.is_clear_step(old @arcade, old @child.body, @child.body)
+  claim every piece in @purse.loose {
+    piece.body.meets(@child.body.area())
+      or walls.has_stepped_from(old @arcade, old @purse.loose, piece)
+  }
+
   // A switch opens exactly when enough weight lies on its plate.
   claim @arcade.switches.size == (old @arcade.switches).size
   claim every at in 0..@arcade.switches.size {
@@ -126,6 +159,11 @@ pub fn Trip.tick(edit self) {
   @child.tick(@gravity, @arcade)
   @shutter_x = max(@shutter_x + shutter_speed, @child.body.x - longest_lead)
   @purse.move_loose(piece => flight.step(piece, @gravity, @arcade, @ticks))
+  prove every at, piece in @purse.loose {
+    walls.is_clear_step(@arcade, (old @purse.loose)[at].body, piece.body)
+  }
+
+  prove every piece in @purse.loose { walls.has_stepped_from(@arcade, old @purse.loose, piece) }
 
   if @child.is_upright() {
     @purse.catch_within(@child.reach())

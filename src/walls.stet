@@ -1,6 +1,7 @@
 // What it means to stay out of the walls, a cell at a time. Only claims use these, and they share
 // nothing with the code that stops a body, so that a slip there can't change them too.
 import ./arcade { Arcade }
+import ./money { Loose }
 import ./space { Body, cell }
 
 pub spec fn is_solid(layout: Arcade, column: Int, row: Int) -> Bool {
@@ -34,4 +35,10 @@ pub spec fn is_clear_step(layout: Arcade, from: Body, to: Body) -> Bool {
     and -1 <= new_top - top <= 1
     and goes_around_corner
     and has_room(layout, to)
+}
+
+pub spec fn has_stepped_from(layout: Arcade, before: [Loose], piece: Loose) -> Bool {
+  any earlier in before {
+    earlier.kind == piece.kind and is_clear_step(layout, earlier.body, piece.body)
+  }
 }
