@@ -26,6 +26,9 @@ pub fn launch(kind: Kind, child: Body) -> Body {
 // Returns where a piece is after the tick with this number.
 pub fn step(piece: Loose, gravity: Side, layout: Arcade, tick: Size) -> Body {
   claim if walls.has_room(layout, piece.body) { walls.is_clear_step(layout, piece.body, result) }
+  claim if piece.body.width == 1 and piece.body.height == 1 {
+    result.is_grounded == walls.is_resting(layout, result, gravity)
+  }
 
   var body = piece.body
   body.x_speed = x_speed(piece, layout, tick)

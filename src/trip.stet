@@ -149,6 +149,11 @@ pub fn Trip.tick(edit self) {
       or walls.has_stepped_from(old @arcade, old @purse.loose, piece)
   }
 
+  // The switches weigh grounded pieces, and those are just the ones that really rest on something.
+  claim every piece in @purse.loose {
+    piece.body.is_grounded == walls.is_resting(old @arcade, piece.body, @gravity)
+  }
+
   // A switch opens exactly when enough weight lies on its plate.
   claim @arcade.switches.size == (old @arcade.switches).size
   claim every at in 0..@arcade.switches.size {
@@ -163,7 +168,10 @@ pub fn Trip.tick(edit self) {
     walls.is_clear_step(@arcade, (old @purse.loose)[at].body, piece.body)
   }
 
-  prove every piece in @purse.loose { walls.has_stepped_from(@arcade, old @purse.loose, piece) }
+  prove every piece in @purse.loose {
+    walls.has_stepped_from(@arcade, old @purse.loose, piece)
+      and piece.body.is_grounded == walls.is_resting(@arcade, piece.body, @gravity)
+  }
 
   if @child.is_upright() {
     @purse.catch_within(@child.reach())
@@ -176,4 +184,15 @@ pub fn Trip.tick(edit self) {
   @arcade.weigh_switches(@purse.loose, @gravity)
 }
 
-fn Trip.spill(edit self) { @purse.spill(kind => flight.launch(kind, @child.body)) }
+fn Trip.spill(edit self) {
+  // A new piece is in the middle of the child, where there's nothing to rest on.
+  claim every piece in @purse.loose {
+    if not (old @purse.loose).has(piece) {
+      piece.body.meets(@child.body.area())
+        and not piece.body.is_grounded
+        and not walls.is_resting(@arcade, piece.body, @gravity)
+    }
+  }
+
+  @purse.spill(kind => flight.launch(kind, @child.body))
+}

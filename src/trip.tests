@@ -228,3 +228,25 @@ test "a switch on the ceiling opens from afar, before the child gets to its gate
   trip.wait(50)
   expect trip.arcade.switches[0].is_open and trip.child.body.area().right() < 55
 }
+
+test "a coin that's dropped over a plate opens the gate only in the tick when it lands" {
+  side = each(Side.all)
+  var trip = Trip.new(Arcade { ..empty, switches: [Switch(60, side, 11)] }, [:half_dollar])
+  trip.gravity = side
+  trip.purse.spill(_ => Body { x: space.middle_of(70), y: space.middle_of(7) })
+  while trip.purse.loose[0].body.row() != side.nearest_row {
+    expect not trip.arcade.switches[0].is_open
+    trip.tick()
+  }
+
+  expect trip.arcade.switches[0].is_open
+}
+
+test "a coin on a shelf just over a plate doesn't press it" {
+  obstacles: List<layout.Obstacle> = [layout.shelf(69, each(13, 14), 3)]
+  var trip =
+    Trip.new(Arcade { ..empty, obstacles, switches: [Switch(60, :floor, 11)] }, [:half_dollar])
+  trip.purse.spill(_ => Body { x: space.middle_of(70), y: space.middle_of(7) })
+  trip.wait(30)
+  expect trip.purse.tally().on_ground == 50 and not trip.arcade.switches[0].is_open
+}

@@ -2,7 +2,7 @@
 // nothing with the code that stops a body, so that a slip there can't change them too.
 import ./arcade { Arcade }
 import ./money { Loose }
-import ./space { Body, cell }
+import ./space { Body, Side, cell }
 
 pub spec fn is_solid(layout: Arcade, column: Int, row: Int) -> Bool {
   not (0 <= row < space.rows)
@@ -41,4 +41,10 @@ pub spec fn has_stepped_from(layout: Arcade, before: [Loose], piece: Loose) -> B
   any earlier in before {
     earlier.kind == piece.kind and is_clear_step(layout, earlier.body, piece.body)
   }
+}
+
+// Whether gravity holds a piece against something solid.
+pub spec fn is_resting(layout: Arcade, piece: Body, gravity: Side) -> Bool {
+  down = if gravity is :floor { 1 } else { -1 }
+  piece.y_speed == 0 and is_solid(layout, piece.x.floor_div(cell), piece.y.floor_div(cell) + down)
 }
