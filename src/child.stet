@@ -25,6 +25,7 @@ pub type Child {
   pub readonly somersault_left: Size = 0,
 }
   claim @body.width == size and @body.height == size
+  claim @body.is_within_speed_limit()
   claim @somersault_left <= somersault_ticks
 
 // Returns a child who stands on the floor.

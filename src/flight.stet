@@ -25,6 +25,8 @@ pub fn launch(kind: Kind, child: Body) -> Body {
 
 // Returns where a piece is after the tick with this number.
 pub fn step(piece: Loose, gravity: Side, layout: Arcade, tick: Size) -> Body {
+  proved require piece.body.is_within_speed_limit()
+  claim result.is_within_speed_limit()
   claim if walls.has_room(layout, piece.body) { walls.is_clear_step(layout, piece.body, result) }
   claim if piece.body.width == 1 and piece.body.height == 1 {
     result.is_grounded == walls.is_resting(layout, result, gravity)

@@ -95,6 +95,7 @@ pub fn Purse.lose_behind(edit self, column: Int) {
 }
 
 pub fn Purse.move_loose(edit self, moved: fn(Loose) -> Body) {
+  proved require every piece in @loose { piece.body.is_within_speed_limit() }
   claim @pockets == old @pockets and @starting_cents == old @starting_cents
   claim @loose.map(piece => piece.kind) == (old @loose).map(piece => piece.kind)
 

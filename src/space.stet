@@ -73,10 +73,15 @@ pub fn Body.pull(edit self, gravity: Side, acceleration: Int, top_speed: Int) {
   @y_speed = gravity.sign * min(gravity.sign * @y_speed + acceleration, top_speed)
 }
 
+pub spec fn Body.is_within_speed_limit(self) -> Bool {
+  -cell <= @x_speed <= cell and -cell <= @y_speed <= cell
+}
+
 // Moves the body for one tick. It stops along whichever axis is blocked.
 pub fn Body.move(edit self, gravity: Side, is_blocked: fn(Area) -> Bool) {
   // Anything faster could jump a thin wall.
   require @x_speed.abs() <= cell, @y_speed.abs() <= cell
+  proved require @is_within_speed_limit()
 
   across = Body { ..self, x: @x + @x_speed }
   if is_blocked(across.area()) { @x_speed = 0 } else { @x = across.x }

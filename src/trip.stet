@@ -37,6 +37,9 @@ pub type Trip {
     piece.body.width == 1 and piece.body.height == 1 and walls.has_room(@arcade, piece.body)
   }
 
+  // No piece is fast enough to fail the check in `Body.move`.
+  claim every piece in @purse.loose { piece.body.is_within_speed_limit() }
+
   // The child never gets past a shut gate, by its slot or any other way.
   claim every switch in @arcade.switches {
     switch.is_open or @child.body.x.floor_div(space.cell) + @child.body.width <= switch.gate_column
