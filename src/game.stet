@@ -21,12 +21,22 @@ pub type Game {
   pub readonly hauls: List<Haul> = [],
   pub readonly recent_catch: Catch? = none,
 }
+  // Only a tick leads into the shop, and nothing changes the budget there.
+  claim every pub method except [tick] {
+    if @phase is :shopping(basket) {
+      (old @phase) is :shopping(earlier) and basket.budget == earlier.budget
+    }
+  }
 
 pub fn Game.new() -> Game { Game { week: :first, trip: new_trip(:first) } }
 
 fn new_trip(week: Week) -> Trip { Trip.new(week.arcade(), weeks.pocket_money) }
 
 pub fn Game.start_week(edit self, week: Week) {
+  // Every week starts with ten dollars, all of it in the pockets.
+  claim @trip.purse.starting_cents == 1000 and @trip.purse.pockets.sum(kind => kind.cents) == 1000
+  claim @week == week and @hauls == old @hauls
+
   (@week, @trip, @phase, @selected) = (week, new_trip(week), :ready, :gumball)
   @recent_catch = none
 }
@@ -46,6 +56,10 @@ pub fn Game.tick(edit self) {
   claim if @phase is :shopping(basket) {
     basket.budget == @trip.purse.pockets.sum(kind => kind.cents) and basket.items.is_empty()
   }
+
+  // Play stops in the very tick that ends the trip.
+  claim (@phase is :shopping(_)) == (@trip.ending() == :at_counter)
+  claim (@phase is :shut_in) == (@trip.ending() == :shut_in)
 
   had = @trip.purse.tally().in_pockets
   @trip.tick()
@@ -77,6 +91,13 @@ pub fn Game.toggle_selected(edit self) {
 
 // Pays for the basket, and goes on to the next week, or home after the last.
 pub fn Game.leave_shop(edit self) {
+  // What goes home is just what was in the basket.
+  claim if (old @phase) is :shopping(paid) {
+    @hauls == old @hauls + [Haul { week: old @week, basket: paid }] and @phase is not :shopping(_)
+  } else {
+    @hauls == old @hauls
+  }
+
   :shopping(basket) = @phase else return
   @hauls.push(Haul { week: @week, basket })
   if @week.next() is some(week) { @start_week(week) } else { @phase = :home }
