@@ -110,3 +110,17 @@ test "a switch shows its belt and its plate, the weight so far, and then that it
   expect picture.text(30, row, 34) == "═" + ">  ".repeat(11)
   expect picture.text(64, row, reading.char_count()) == reading
 }
+
+test "the counter is drawn where the trip ends" {
+  trip = moments(each(Week.all)).last() else panic("a trip has a last moment")
+  expect Picture(trip).text(trip.child.body.area().right(), 14, 10) == "█".repeat(10)
+}
+
+test "the surface that gravity pulls toward is lit, and the arrows point at it" {
+  var trip = Trip.new(Arcade { shop_column: 200 }, [])
+  expect Picture(trip).at(8, 15) == Cell { glyph: 'v', style: ink(paint.cyan) }
+  expect Picture(trip).at(8, -1) == Cell { glyph: 'v', style: ink(paint.shadow) }
+  trip.flip()
+  expect Picture(trip).at(8, 15) == Cell { glyph: '^', style: ink(paint.shadow) }
+  expect Picture(trip).at(8, -1) == Cell { glyph: '^', style: ink(paint.cyan) }
+}

@@ -99,3 +99,9 @@ test "areas that only touch don't overlap" {
   expect not area.overlaps(area.shifted(each(-3, 3), 0))
   expect not area.overlaps(area.shifted(0, each(-3, 3)))
 }
+
+test "a body that's still rising off the ground isn't grounded" {
+  var body = Body { x: 0, y: middle_of(0), y_speed: -10 }
+  body.move(:floor, area => area.row > 0)
+  expect body.row() == 0 and body.y_speed == -10 and not body.is_grounded
+}

@@ -1,4 +1,6 @@
 import ./arcade { Arcade }
+import ./money
+import ./shop { Item }
 import ./trip { Trip }
 
 // A Session runs the view with no terminal.
@@ -163,6 +165,30 @@ test "the shop sells only what the money at the counter covers" {
   expect screen.contains("$0.20 left to spend")
 }
 
+test "ten dollars buys any one item at the price that's shown, and the kite takes it all" {
+  var player = setting_off()
+  player.game.trip = Trip.new(Arcade { shop_column: 20 }, weeks.pocket_money)
+  player.wait(15)
+  item = each(Item.all)
+  player.press("s".repeat(Int(item)) + "\r")
+  screen = player.screen()
+  line = screen.lines().first_where(row => row.contains("[x]")) else panic("nothing was taken")
+  expect line.contains(item.title) and line.contains(money.dollars(item.cents))
+  expect screen.contains("{money.dollars(1000 - item.cents)} left to spend")
+  expect screen.contains("$0.00 left to spend") == (item is :kite)
+}
+
+test "money that's still loose at the counter can't be spent" {
+  var player = setting_off()
+  player.game.trip = Trip.new(Arcade { shop_column: 22 }, [:five_dollars])
+  player.press("  ")
+  player.wait(20)
+  expect player.game.trip.purse.loose.size == 1
+  player.press("\r")
+  expect player.screen().contains("You put $0.00 of your $5.00")
+  expect not player.screen().contains("[x]")
+}
+
 test "a digit on the title screen starts at that week" {
   var player = Player {}
   (digit, title) =
@@ -279,6 +305,17 @@ test "a catch is shown beside the child for a moment" {
   expect player.screen().contains("+$0.25")
   player.wait(20)
   expect not player.screen().contains("+$0.25")
+}
+
+test "catches in quick succession are shown as one sum, and slower ones aren't" {
+  // From a standing start the first coin falls short, so the catches are 29 ticks apart.
+  (run_up, shown) = each((1, "+$0.50"), (0, "+$0.25"))
+  var player = setting_off()
+  player.game.trip = Trip.new(Arcade { shop_column: 200 }, [:quarter, :quarter])
+  player.wait(run_up)
+  player.press(" ")
+  while player.game.trip.purse.pockets.size < 2 { player.wait(1) }
+  expect player.screen().contains(shown)
 }
 
 // A key that the screen listens for, and how many ticks to wait after it.
