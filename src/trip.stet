@@ -55,6 +55,11 @@ pub type Trip {
 
   claim every pub method { @purse.starting_cents == old @purse.starting_cents }
 
+  // The walls stay where they are.
+  claim every pub method {
+    @arcade.obstacles == old @arcade.obstacles and @arcade.shop_column == old @arcade.shop_column
+  }
+
   // Only a flip reverses gravity, or turns the child upside down.
   claim every pub method except [flip] {
     @gravity == old @gravity and @child.somersault_left <= old @child.somersault_left
