@@ -18,8 +18,10 @@
 - A flip during a somersault starts it again, and spills another piece at once.
 - An upside-down child catches nothing. An upright one catches whatever is within one cell.
 - Pieces that are caught at the same moment are pocketed in the order that they spilled.
+- A shut gate ends one cell short of its belt. Money passes through that slot, and the child can't.
 - Money is lost when the shutter reaches it. The shutter is slower than a walk, but never more than 36 columns behind.
 - The trip ends when the child touches the counter upright. Money that's still loose then can't be spent.
 - Every week starts with the same $10. Change isn't carried over, and nothing is saved between runs.
+- Restarting a week, even from its shop, keeps what was bought in earlier weeks.
 - The shop has one of each item each week.
 - A terminal smaller than 80 by 24 pauses the game.

@@ -16,27 +16,35 @@ It needs a terminal of at least 80 by 24.
 | → or D | Swoop forward, and dive faster |
 | Enter | Start. In the shop, take an item or put it back |
 | N | Pay, and go on to the next week |
-| P, R, Q | Pause, restart the week, quit |
+| P or Esc | Pause. P or Enter carries on |
+| R, Q | Restart the week, quit |
 
 ## What's proved
-- The money in pockets, in the air, on the ground and lost always adds up to the starting sum.
-- The piece that spills is always the last that was pocketed, and what's caught goes on top.
-- Every flip spills a piece if there is one, and nothing leaves the pockets of an upright child.
-- At each tick, a shut switch opens if and only if the pieces at rest on its plate weigh enough, with gravity pressing them onto it.
-- The shop's budget is exactly what's in the pockets. An item can be added if and only if the money covers it, and the basket never costs more than the budget.
+- **Money.** Every week starts with $10 in the pockets. The money in pockets, in the air, on the ground and lost always adds up to the starting sum.
+- **Spilling.** The piece that spills is always the last that was pocketed. While there's money, a flip spills a piece at once, and two more if its somersault runs to the end. Nothing leaves the pockets of an upright child, whatever is done during the trip.
+- **Catching.** An upside-down child catches nothing. After each tick, nothing is loose within one cell of an upright child, or where the shutter has been. The purse catches just the pieces in the reach that it's given, and puts them on top in the order that they spilled. That a trip catches and loses nothing more than it should is only tested.
+- **Switches.** At each tick, a shut switch opens if and only if the pieces at rest on its plate weigh enough, with gravity pressing them onto it. A piece counts as at rest just when it's neither rising nor falling, and the next cell toward gravity is solid. Flipping and steering never change a switch.
+- **Walls.** Neither the child nor a piece is ever in a wall or a shut gate, jumps a cell, or slips between two corners. A spilled piece starts inside the child. The child never gets past a shut gate. A game in which nothing moved would meet all of these, and movement itself is only tested.
+- **The end of a trip.** The shop opens just when the child touches the counter upright. Otherwise the child is shut in just when the shutter reaches them. It's never more than 36 columns behind.
+- **The shop.** Its budget is exactly what's in the pockets. An item can be added if and only if the money covers it, and can always be put back for its whole price. Neither changes which other items are in the basket. The basket never holds two of an item or costs more than the budget, and it's what goes home.
+
+The proofs start where a key has become a call such as `Trip.flip`, and end before anything is drawn. They take the prices, the weights and the sizes of things as given. They're about calls that return, and don't rule out every panic.
 
 ## What's only tested
-- How things move: where money lands and comes to rest, what's caught or lost, how many pieces a flip spills, and that nothing enters a wall or a shut gate.
+- How things move: how fast the child and the shutter go, where money lands, and that belts carry it to the plates.
+- That the child catches nothing from more than a cell away, and that money isn't lost before the shutter reaches it.
 - That every week can be finished with all $10, at four keys a second. A search finds the keys.
-- The keys and the screens.
+- What each key does, including which week R restarts, and how long a tick is.
+- The screens. Along a beginner's route through each week, the money, the child and the walls are checked to be drawn where the rules have them. Decoration isn't checked.
 
-A check at run time makes sure that nothing moves more than one cell in a tick, since it could then jump a wall.
+A check at run time also makes sure that nothing moves more than one cell in a tick. It's proved never to fail.
 
 ## The code
 | Files in src/ | What they have |
 |-|-|
 | money, purse, flight | The coins and bills, where each one is, and how it flies |
 | space, child, arcade, switches | Movement, the child, and what's in the way |
+| walls | What the proofs mean by solid, and by at rest |
 | trip, weeks, shop, game | One trip's rules, the four layouts, the basket, and the order they come in |
 | screens, title, scene, scenery, status, hints, counter, paint | Drawing |
 | view, main | The keys, the clock and the terminal |
