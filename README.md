@@ -25,7 +25,7 @@ It needs a terminal of at least 80 by 24.
 - **Catching.** An upside-down child catches nothing. After each tick, nothing is loose within one cell of an upright child, or where the shutter has been. The purse catches just the pieces in the reach that it's given, and puts them on top in the order that they spilled. That a trip catches and loses nothing more than it should is only tested.
 - **Switches.** At each tick, a shut switch opens if and only if the pieces at rest on its plate weigh enough, with gravity pressing them onto it. A piece counts as at rest just when it's neither rising nor falling, and the next cell toward gravity is solid. Flipping and steering never change a switch.
 - **Walls.** Neither the child nor a piece is ever in a wall or a shut gate, jumps a cell, or slips between two corners. A spilled piece starts inside the child. The child never gets past a shut gate. A game in which nothing moved would meet all of these, and movement itself is only tested.
-- **The end of a trip.** The shop opens just when the child touches the counter upright. Otherwise the child is shut in just when the shutter reaches them. It's never more than 36 columns behind.
+- **The end of a trip.** The shop opens just when the child touches the counter upright. Otherwise the child is shut in just when the shutter reaches them. The shutter is never more than 36 columns behind.
 - **The shop.** Its budget is exactly what's in the pockets. An item can be added if and only if the money covers it, and can always be put back for its whole price. Neither changes which other items are in the basket. The basket never holds two of an item or costs more than the budget, and it's what goes home.
 
 The proofs start where a key has become a call such as `Trip.flip`, and end before anything is drawn. They take the prices, the weights and the sizes of things as given. They're about calls that return, and don't rule out every panic.
