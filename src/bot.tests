@@ -1,6 +1,8 @@
 // Plays trips for other tests.
+import random
 import ./space { Area }
 import ./trip { Trip }
+import ./weeks { Week }
 
 pub const ticks_per_key = 5  // four keys a second
 
@@ -38,4 +40,23 @@ pub fn beginner_keys(attempt: Trip) -> List<Key> {
   is_in_shop = area.column >= attempt.arcade.shop_column - 3 and attempt.gravity is :floor
   if attempt.arcade.blocks(ahead) and not is_in_shop { return [:flip] + List.filled(6, Key.wait) }
   if area.column - attempt.shutter_column() < 25 { [:swoop] } else { [:wait] }
+}
+
+// Returns a trip as it is after each of its ticks. Purely random keys would seldom pass the first
+// gate, so they interrupt a beginner's.
+pub fn wild_trip(week: Week, seed: u64) -> List<Trip> {
+  var attempt = Trip.new(week.arcade(), weeks.pocket_money), moments = List<Trip>()
+  var rng = random.new(seed)
+  wildness = [3, 30, 300][rng.below(3)]
+  loop {
+    for key in beginner_keys(attempt) {
+      for tick in 0..ticks_per_key {
+        if tick == 0 { press(edit attempt, key) }
+        if rng.below(wildness) == 0 { press(edit attempt, Key.all[rng.below(Key.all.size)]) }
+        attempt.tick()
+        moments.push(attempt)
+        if attempt.ending() is not none { return moments }
+      }
+    }
+  }
 }

@@ -1,4 +1,5 @@
 import ./arcade { Arcade }
+import ./bot { Key }
 import ./space { Side }
 import ./switches { Switch }
 import ./weeks { Week }
@@ -33,4 +34,47 @@ test "a child who's stopped by a cabinet is told to flip for as long as the shut
 test "a child with empty pockets isn't told to spill coins" {
   current = Trip.new(Arcade { switches: [Switch(50, :floor, 5)], shop_column: 200 }, [])
   expect hint(current) != :feed_gate
+}
+
+// Whether a child who presses this key and then swoops gains any ground in two seconds.
+fn gains_ground(take current: Trip, key: Key) -> Bool {
+  start = current.child.body.column()
+  bot.press(edit current, key)
+  for _ in 0..40 {
+    current.steer(:swoop)
+    current.tick()
+    if current.child.body.column() > start { return true }
+  }
+
+  false
+}
+
+// Whether doing what a hint says has the effect that it promises.
+fn is_good_advice(advice: Hint, current: Trip) -> Bool {
+  next_gate = current.arcade.switches.first_where(switch => not switch.is_open)
+  var flipped = current
+  flipped.flip()
+  match advice {
+    :hurry => gains_ground(current, :wait)
+    :feed_gate =>
+      next_gate?.side == current.gravity and flipped.purse.loose.size > current.purse.loose.size
+    :change_side => next_gate?.side == flipped.gravity
+    :go_back => current.purse.loose.any(piece => piece.body.x < current.child.body.x)
+    :enter_shop => next_gate is none
+    :first_flip => flipped.gravity is :ceiling
+  }
+}
+
+test "in wild play, and wherever the player gives up, every hint works" (week: Week, seed: u64) {
+  set_time_limit(120s)
+  var moments = bot.wild_trip(week, seed)
+  var idle = moments[Int(seed % u64(moments.size))]
+  while idle.ending() is none {
+    idle.tick()
+    moments.push(idle)
+  }
+
+  for current in moments {
+    if hint(current) is some(advice) { expect is_good_advice(advice, current) }
+  }
 }

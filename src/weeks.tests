@@ -1,6 +1,5 @@
 // These tests play each week through, as an expert, a beginner and at random.
-import random
-import ./bot { Key, beginner_keys, ticks_per_key }
+import ./bot { Key, beginner_keys }
 import ./trip { Trip }
 
 const beam_width = 150
@@ -82,20 +81,7 @@ fn expect_rules_hold(attempt: Trip) {
   expect pieces.sorted_by(kind => Int(kind)) == pocket_money.sorted_by(kind => Int(kind))
 }
 
-// Purely random keys would seldom pass the first gate, so they interrupt a beginner's.
 test "in wild play nothing enters a wall, and every piece is somewhere" (week: Week, seed: u64) {
   set_time_limit(120s)
-  var attempt = Trip.new(week.arcade(), pocket_money), rng = random.new(seed)
-  wildness = [3, 30, 300][rng.below(3)]
-  while attempt.ending() is none {
-    for key in beginner_keys(attempt) {
-      for tick in 0..ticks_per_key {
-        if attempt.ending() is not none { return }
-        if tick == 0 { bot.press(edit attempt, key) }
-        if rng.below(wildness) == 0 { bot.press(edit attempt, Key.all[rng.below(Key.all.size)]) }
-        attempt.tick()
-        expect_rules_hold(attempt)
-      }
-    }
-  }
+  for attempt in bot.wild_trip(week, seed) { expect_rules_hold(attempt) }
 }
