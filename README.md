@@ -34,6 +34,7 @@ The proofs start where a key has become a call such as `Trip.flip`, and end befo
 - How things move: how fast the child and the shutter go, where money lands, and that belts carry it to the plates.
 - That the child catches nothing from more than a cell away, and that money isn't lost before the shutter reaches it.
 - That every week can be finished with all $10, at four keys a second. A search finds the keys.
+- That doing what a hint says helps, at every moment of random play.
 - What each key does, including which week R restarts, and how long a tick is.
 - The screens. Along a beginner's route through each week, the money, the child and the walls are checked to be drawn where the rules have them. Decoration isn't checked.
 

@@ -1,4 +1,5 @@
 // One line of advice, for whatever is most pressing.
+import ./space { Side }
 import ./trip { Trip }
 
 const shutter_warning_columns = 10
@@ -6,6 +7,7 @@ const gate_warning_columns = 40
 
 pub table Hint | text: Str {
   hurry        | "The shutter is right behind you! Swoop ahead with →."
+  flip_past    | "The shutter is right behind you! Press Space to get past what's in your way."
   feed_gate    | "Spill coins onto the >>> belt. Tap Space twice to spill where you stand."
   change_side  | "This gate's belt is on the other side. Flip, and let the coins fall on it."
   go_back      | "There's money behind you. Double back with ← before the shutter takes it."
@@ -15,15 +17,28 @@ pub table Hint | text: Str {
 
 pub fn hint(current: Trip) -> Hint? {
   column = current.child.body.column()
-  if column - current.shutter_column() < shutter_warning_columns { return :hurry }
+  if column - current.shutter_column() < shutter_warning_columns {
+    // Neither of these helps at a shut gate.
+    if has_way_on(current, current.gravity) { return :hurry }
+    if has_way_on(current, current.gravity.opposite()) { return :flip_past }
+  }
 
   for switch in current.arcade.switches {
     if not switch.is_open and switch.gate_column - column < gate_warning_columns {
-      return if switch.side == current.gravity { :feed_gate } else { :change_side }
+      if switch.side != current.gravity { return :change_side }
+      if not current.purse.pockets.is_empty() { return :feed_gate }
     }
   }
 
   if current.purse.loose.any(piece => piece.body.column() < column - 3) { return :go_back }
   if current.arcade.shop_column - column < 25 { return :enter_shop }
   if column < 70 and current.gravity is :floor { :first_flip } else { none }
+}
+
+// Whether the child could go forward after falling toward `side`. A gap on the way doesn't count,
+// since the child may drop past it.
+fn has_way_on(current: Trip, side: Side) -> Bool {
+  var area = current.child.body.area()
+  while not current.arcade.blocks(area.shifted(0, side.sign)) { area = area.shifted(0, side.sign) }
+  not current.arcade.blocks(area.shifted(1, 0))
 }

@@ -9,10 +9,20 @@ fn hint_after(ticks: Int, take current: Trip) -> Hint? {
   hint(current)
 }
 
-test "a shut gate says which side its belt is on, until the shutter is near" {
+test "a shut gate says which side its belt is on, even when the shutter is near" {
   (side, expected) = each((Side.floor, Hint.feed_gate), (Side.ceiling, Hint.change_side))
-  current = Trip.new(Arcade { switches: [Switch(50, side, 5)], shop_column: 200 }, [])
-  expect hint_after(0, current) == expected and hint_after(150, current) == :hurry
+  current = Trip.new(Arcade { switches: [Switch(50, side, 5)], shop_column: 200 }, [:dime])
+  expect hint_after(each(0, 150), current) == expected
+}
+
+test "a child who doubles back is told to swoop once the shutter is within ten columns" {
+  var current = Trip.new(Arcade { shop_column: 200 }, [])
+  while current.ending() is none {
+    expect (hint(current) == :hurry)
+      == (current.child.body.column() - current.shutter_column() < 10)
+    current.steer(:back)
+    current.tick()
+  }
 }
 
 test "a bill that's fluttering behind is pointed out until it's lost" {
@@ -56,6 +66,7 @@ fn is_good_advice(advice: Hint, current: Trip) -> Bool {
   flipped.flip()
   match advice {
     :hurry => gains_ground(current, :wait)
+    :flip_past => gains_ground(current, :flip)
     :feed_gate =>
       next_gate?.side == current.gravity and flipped.purse.loose.size > current.purse.loose.size
     :change_side => next_gate?.side == flipped.gravity
@@ -65,8 +76,7 @@ fn is_good_advice(advice: Hint, current: Trip) -> Bool {
   }
 }
 
-test "in wild play, and wherever the player gives up, every hint works" (week: Week, seed: u64) {
-  set_time_limit(120s)
+fn expect_good_advice(week: Week, seed: u64) {
   var moments = bot.wild_trip(week, seed)
   var idle = moments[Int(seed % u64(moments.size))]
   while idle.ending() is none {
@@ -77,4 +87,13 @@ test "in wild play, and wherever the player gives up, every hint works" (week: W
   for current in moments {
     if hint(current) is some(advice) { expect is_good_advice(advice, current) }
   }
+}
+
+test "in wild play, and wherever the player gives up, every hint works" (week: Week, seed: u64) {
+  set_time_limit(120s)
+  expect_good_advice(week, seed)
+}
+
+test "the hints work in a trip where the child drops past a cabinet's edge near the shutter" {
+  expect_good_advice(:fourth, 13558605922153020467)
 }
