@@ -22,7 +22,7 @@ It needs a terminal of at least 80 by 24.
 ## What's proved
 - **Money.** Every week starts with $10 in the pockets. The money in pockets, in the air, on the ground and lost always adds up to the starting sum.
 - **Spilling.** The piece that spills is always the last that was pocketed. While there's money, a flip spills a piece at once, and two more if its somersault runs to the end. Nothing leaves the pockets of an upright child, whatever is done during the trip.
-- **Catching.** An upside-down child catches nothing. After each tick, nothing is loose within one cell of an upright child, or where the shutter has been. The purse catches just the pieces in the reach that it's given, and puts them on top in the order that they spilled. That a trip catches and loses nothing more than it should is only tested.
+- **Catching and losing.** An upside-down child catches nothing. An upright one catches just the pieces within one cell, and pockets them in the order that they spilled. Every other piece that's loose stays loose until the shutter reaches it, and no longer.
 - **Switches.** At each tick, a shut switch opens if and only if the pieces at rest on its plate weigh enough, with gravity pressing them onto it. A piece counts as at rest just when it's neither rising nor falling, and the next cell toward gravity is solid. Flipping and steering never change a switch.
 - **Walls.** Neither the child nor a piece is ever in a wall or a shut gate, jumps a cell, or slips between two corners. A spilled piece starts inside the child. The child never gets past a shut gate. A game in which nothing moved would meet all of these, and movement itself is only tested.
 - **The end of a trip.** The shop opens just when the child touches the counter upright. Otherwise the child is shut in just when the shutter reaches them. The shutter is never more than 36 columns behind.
@@ -32,7 +32,7 @@ The proofs start where a key has become a call such as `Trip.flip`, and end befo
 
 ## What's only tested
 - How things move: how fast the child and the shutter go, where money lands, and that belts carry it to the plates.
-- That the child catches nothing from more than a cell away, and that money isn't lost before the shutter reaches it.
+- That a piece isn't lost in the very tick when it spills.
 - That every week can be finished with all $10, at four keys a second. A search finds the keys.
 - That doing what a hint says helps, at every moment of random play.
 - What each key does, including which week R restarts, and how long a tick is.

@@ -2,7 +2,7 @@
 import ./arcade { Arcade }
 import ./child { Child, Stride }
 import ./flight
-import ./money { Kind }
+import ./money { Kind, Loose }
 import ./purse { Purse }
 import ./space { Side }
 import ./switches
@@ -129,6 +129,13 @@ pub fn Trip.steer(edit self, stride: Stride) {
   @child.steer(stride)
 }
 
+// The loose pieces as the next tick moves them, before any is caught or lost.
+spec fn flown(trip: Trip) -> List<Loose> {
+  trip.purse.loose.map(piece => {
+    Loose { ..piece, body: flight.step(piece, trip.gravity, trip.arcade, trip.ticks + 1) }
+  })
+}
+
 pub fn Trip.tick(edit self) {
   // A somersault always comes to an end, and then the child stays upright.
   claim @child.somersault_left == max(old @child.somersault_left - 1, 0)
@@ -149,6 +156,19 @@ pub fn Trip.tick(edit self) {
     not (@child.is_upright() and piece.body.meets(@child.reach()))
       and piece.body.column() > @shutter_column()
   }
+
+  // An upright child catches just what has flown within reach, in the order that it spilled.
+  claim if @child.is_upright() {
+    @purse.pockets
+      == old @purse.pockets
+        + flown(old self).filter(piece => piece.body.meets(@child.reach())).map(piece => piece.kind)
+  }
+
+  // Every other piece stays loose, where its own flight took it, until the shutter reaches it.
+  claim flown(old self)
+    .filter(piece => not (@child.is_upright() and piece.body.meets(@child.reach())))
+    .filter(piece => piece.body.column() > @shutter_column())
+    .is_prefix_of(@purse.loose)
 
   // Nothing gets to the other side of a wall. A piece either took a step, or has just spilled.
   claim walls.is_clear_step(old @arcade, old @child.body, @child.body)
@@ -172,6 +192,8 @@ pub fn Trip.tick(edit self) {
   @child.tick(@gravity, @arcade)
   @shutter_x = max(@shutter_x + shutter_speed, @child.body.x - longest_lead)
   @purse.move_loose(piece => flight.step(piece, @gravity, @arcade, @ticks))
+  prove every at, piece in @purse.loose { piece == flown(old self)[at] }
+  prove @purse.loose == flown(old self)
   prove every at, piece in @purse.loose {
     walls.is_clear_step(@arcade, (old @purse.loose)[at].body, piece.body)
   }
@@ -186,6 +208,21 @@ pub fn Trip.tick(edit self) {
     prove every piece in @purse.loose { not piece.body.meets(@child.reach()) }
   } else if @child.somersault_left % ticks_between_spills == 0 {
     @spill()
+  }
+
+  // What's loose now is what wasn't caught, and then any piece that has just spilled.
+  spec uncaught =
+    flown(old self).filter(piece => not (@child.is_upright() and piece.body.meets(@child.reach())))
+  prove uncaught
+      .filter(piece => piece.body.column() > @shutter_column())
+      .is_prefix_of(@purse.loose.filter(piece => piece.body.column() > @shutter_column())) by {
+    prove uncaught.is_prefix_of(@purse.loose)
+    prove @purse.loose == uncaught + @purse.loose[uncaught.size..]
+    filter_join(
+      uncaught,
+      @purse.loose[uncaught.size..],
+      piece => piece.body.column() > @shutter_column(),
+    )
   }
 
   @purse.lose_behind(@shutter_column())
