@@ -28,6 +28,13 @@ pub type Game {
     }
   }
 
+  // Only choosing an item changes the basket, and only paying changes what goes home.
+  claim every pub method except [tick, toggle_selected] {
+    if @phase is :shopping(_) { @phase == old @phase }
+  }
+
+  claim every pub method except [leave_shop] { @hauls == old @hauls }
+
 pub fn Game.new() -> Game { Game { week: :first, trip: new_trip(:first) } }
 
 fn new_trip(week: Week) -> Trip { Trip.new(week.arcade(), weeks.pocket_money) }
@@ -86,6 +93,16 @@ pub fn Game.browse(edit self, steps: Int) {
 }
 
 pub fn Game.toggle_selected(edit self) {
+  // The item that's selected is put back, or taken if the money covers it, and no other moves.
+  claim if (old @phase) is :shopping(before) {
+    @phase is :shopping(after) and every item: Item {
+      is_held = before.items.has(item)
+      is_covered = before.items.sum(held => held.cents) + item.cents <= before.budget
+      after.items.has(item)
+        == if item == old @selected { not is_held and is_covered } else { is_held }
+    }
+  }
+
   if edit @phase is :shopping(basket) { basket.toggle(@selected) }
 }
 
