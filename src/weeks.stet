@@ -91,7 +91,7 @@ fn pinball_alley() -> Arcade {
   }
 }
 
-// The obstacles come quickly, the belts are short, and the last gate needs over half of the weight.
+// The obstacles come quickly, the belts are short, and the last gate needs 40 of the 86 grams.
 fn closing_time() -> Arcade {
   Arcade {
     obstacles: [
