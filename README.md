@@ -24,7 +24,7 @@ It needs a terminal of at least 80 by 24.
 - **Spilling.** The piece that spills is always the last that was pocketed. While there's money, a flip spills a piece at once, and two more if its somersault runs to the end. Nothing leaves the pockets of an upright child, whatever is done during the trip.
 - **Catching and losing.** An upside-down child catches nothing. An upright one catches just the pieces within one cell, and pockets them in the order that they spilled. Every other piece that's loose stays loose until the shutter reaches it, and no longer.
 - **Switches.** At each tick, a shut switch opens if and only if the pieces at rest on its plate weigh enough, with gravity pressing them onto it. A piece counts as at rest just when it's neither rising nor falling, and the next cell toward gravity is solid. Flipping and steering never change a switch.
-- **Walls.** Neither the child nor a piece is ever in a wall or a shut gate, jumps a cell, or slips between two corners. A spilled piece starts inside the child. The child never gets past a shut gate. A game in which nothing moved would meet all of these, and movement itself is only tested.
+- **Walls.** Neither the child nor a piece is ever in a wall or a shut gate, jumps a cell, or slips between two corners. A spilled piece starts inside the child. Money can pass a shut gate by the slot along its belt, but the child never gets past one. A game in which nothing moved would meet all of these, and movement itself is only tested.
 - **The end of a trip.** The shop opens just when the child touches the counter upright. Otherwise the child is shut in just when the shutter reaches them. The shutter is never more than 36 columns behind.
 - **The shop.** Its budget is exactly what's in the pockets. An item can be added if and only if the money covers it, and can always be put back for its whole price. Neither changes which other items are in the basket. The basket never holds two of an item or costs more than the budget, and it's what goes home.
 
@@ -34,7 +34,7 @@ The proofs start where a key has become a call such as `Trip.flip`, and end befo
 - How things move: how fast the child and the shutter go, where money lands, and that belts carry it to the plates.
 - That a piece isn't lost in the very tick when it spills.
 - That every week can be finished with all $10, at four keys a second. A search finds the keys.
-- That doing what a hint says helps, at every moment of random play.
+- That what a hint says can be done, at every moment of random play, and that a swoop or a flip which it suggests near the shutter gains ground.
 - What each key does, including which week R restarts, and how long a tick is.
 - The screens. Along a beginner's route through each week, the money, the child and the walls are checked to be drawn where the rules have them. Decoration isn't checked.
 
