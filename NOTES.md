@@ -1,9 +1,6 @@
 # Notes
 
 ## Open questions about the spec
-- **When is the child upright?** Here every flip, in either direction, starts a somersault of 0.75 seconds. The child is upright when it ends, even if that's on the ceiling.
-- **Does a switch close again when the weight comes off?** Here it stays open, so the player can take the money back, and a gate never shuts on the child.
-- **What if the child gets stuck?** The spec has no way to lose. Here the arcade's shutter follows the child, and a child whom it catches starts that week again.
 - **Should a plate stop money that flies over it?** Here it doesn't. A flip lifts coins off a belt at full speed, so a second double tap a second after the first can throw them past the plate, where they're out of reach until the gate opens. A lip behind the plate would keep them.
 - **Should Q and R ask first?** Here they act at once, and nothing is saved. Q is beside W and A, so a slip of the finger ends the whole game.
 - **Should Ctrl-Z pause, and should Esc carry on?** Here play goes on the moment that the game is back in the foreground, and Esc only pauses.
@@ -18,10 +15,13 @@
 7. Every week can be finished without losing a cent.
 
 ## Other rules that a player would notice
+- Every flip, in either direction, starts a somersault of 0.75 seconds. The child is upright when it ends, even if that's on the ceiling.
 - A flip during a somersault starts it again, and spills another piece at once.
 - An upside-down child catches nothing. An upright one catches whatever is within one cell.
 - Pieces that are caught at the same moment are pocketed in the order that they spilled.
 - A shut gate ends one cell short of its belt. Money passes through that slot, and the child can't. The belt moves what's in the slot, whichever way gravity pulls.
+- An open switch stays open when the weight comes off, so the player can take the money back, and a gate never shuts on the child.
+- A child whom the shutter catches starts that week again.
 - Money is lost when the shutter reaches it. The shutter is slower than a walk, but never more than 36 columns behind.
 - A hint never asks for what can't work. With the shutter near, it says to swoop if the way is clear, and to flip if that would clear it.
 - The trip ends when the child touches the counter upright. Money that's still loose then can't be spent.
