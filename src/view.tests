@@ -1,6 +1,8 @@
 import ./arcade { Arcade }
 import ./money
 import ./shop { Item }
+import ./space { Side }
+import ./switches { Switch }
 import ./trip { Trip }
 
 // A Session runs the view with no terminal.
@@ -103,6 +105,24 @@ test "the screen tells money in the air from money on the ground and money that'
   expect player.screen().contains("$0.00  +  air $1.00  +  ground $0.50  +  lost $0.00  =  $1.50")
   player.wait(130)
   expect player.screen().contains("$0.50  +  air $0.00  +  ground $0.00  +  lost $1.00  =  $1.50")
+}
+
+test "two double taps at a shut gate put all eight quarters on its plate" {
+  switch = Switch(150, each(Side.all), 60)
+  var player = setting_off()
+  player.game.trip =
+    Trip.new(Arcade { switches: [switch], shop_column: 300 }, List.filled(8, money.Kind.quarter))
+  if switch.side is :ceiling { player.press(" ") }
+  while player.game.trip.child.body.area().right() < 150 { player.game.trip.tick() }
+  expect player.game.trip.purse.pockets.size == 8 and player.game.trip.shutter_column() == 147 - 36
+
+  for ticks in [3, 15, 3, 60] {
+    player.press(" ")
+    player.wait(ticks)
+  }
+
+  expect player.game.trip.purse.loose.count(piece => piece.body.rests_in(switch.plate())) == 8
+  expect player.screen().contains("48/60g") and not player.game.trip.arcade.switches[0].is_open
 }
 
 test "the title screen gives each piece's weight" {
