@@ -59,6 +59,10 @@ spec fn lies_on(switch: Switch, piece: Loose) -> Bool {
     and top <= piece.body.y < top + space.cell
 }
 
+pub spec fn is_beyond_plate(switch: Switch, piece: Loose) -> Bool {
+  piece.body.x >= (switch.gate_column + plate_distance + plate_width) * space.cell
+}
+
 pub fn Switch.load(self, loose: [Loose], gravity: Side) -> Int {
   claim result == weight_on(self, loose, gravity)
 

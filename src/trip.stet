@@ -45,6 +45,11 @@ pub type Trip {
     switch.is_open or @child.body.x.floor_div(space.cell) + @child.body.width <= switch.gate_column
   }
 
+  // While a gate is shut, no money gets beyond its plate.
+  claim every switch in @arcade.switches {
+    switch.is_open or every piece in @purse.loose { not switches.is_beyond_plate(switch, piece) }
+  }
+
   // The shutter is never more than 36 columns behind.
   claim @child.body.x.floor_div(space.cell) - @shutter_x.floor_div(space.cell) <= 36
 

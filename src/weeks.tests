@@ -68,6 +68,7 @@ fn expect_rules_hold(attempt: Trip) {
     if not switch.is_open {
       walls.push(switch.gate())
       expect attempt.child.body.area().right() <= switch.gate_column
+      expect purse.loose.all(piece => piece.body.column() < switch.plate().right())
     }
   }
 
