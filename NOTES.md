@@ -1,7 +1,7 @@
 # Notes
 
 ## Open questions about the spec
-- **Should a plate stop money that flies over it?** Here it doesn't. A flip lifts coins off a belt at full speed, so a second double tap a second after the first can throw them past the plate, where they're out of reach until the gate opens. A lip behind the plate would keep them.
+- **Should a bill drop straight down a backstop?** A coin that hits one falls in the plate's last column. Here a bill flutters a few columns back as it falls, as it does from any wall, and lands on the plate or on the belt that carries it there.
 - **Should Q and R ask first?** Here they act at once, and nothing is saved. Q is beside W and A, so a slip of the finger ends the whole game.
 - **Should Ctrl-Z pause, and should Esc carry on?** Here play goes on the moment that the game is back in the foreground, and Esc only pauses.
 
@@ -13,6 +13,7 @@
 5. I can buy whatever the money that I brought to the counter covers, and no more.
 6. Neither I nor my money ever goes through a wall or a shut gate.
 7. Every week can be finished without losing a cent.
+8. While a gate is shut, none of my money gets beyond its plate.
 
 ## Other rules that a player would notice
 - Every flip, in either direction, starts a somersault of 0.75 seconds. The child is upright when it ends, even if that's on the ceiling.
@@ -20,6 +21,7 @@
 - An upside-down child catches nothing. An upright one catches whatever is within one cell.
 - Pieces that are caught at the same moment are pocketed in the order that they spilled.
 - A shut gate ends one cell short of its belt. Money passes through that slot, and the child can't. The belt moves what's in the slot, whichever way gravity pulls.
+- A shut switch has a backstop, a thin gray line from floor to ceiling in the column just after its plate. It stops money as any wall does, and goes when the gate opens. Touching it puts no weight on the plate.
 - An open switch stays open when the weight comes off, so the player can take the money back, and a gate never shuts on the child.
 - A child whom the shutter catches starts that week again.
 - Money is lost when the shutter reaches it. The shutter is slower than a walk, but never more than 36 columns behind.

@@ -2,7 +2,7 @@
 
 A full-screen terminal game. You can fall upward, and you're carrying $10 through a closing arcade to the shop. Every flip of gravity spills three pieces of your money. Coins shoot ahead, bills flutter behind, and all of it turns around when you flip again. Catch what you can before the shutter takes it.
 
-Gates open when enough weight lies on their plates, so spill heavy coins onto the `>>>` belts. What you bring to the counter is what you can spend. There are four weeks of about a minute each, and the dragon kite costs every cent.
+Gates open when enough weight lies on their plates, so spill heavy coins onto the `>>>` belts. Until a gate opens, a backstop keeps them from flying past its plate. What you bring to the counter is what you can spend. There are four weeks of about a minute each, and the dragon kite costs every cent.
 
     stet build && tmp/main
 
@@ -24,14 +24,14 @@ It needs a terminal of at least 80 by 24.
 - **Spilling.** The piece that spills is always the last that was pocketed. While there's money, a flip spills a piece at once, and two more if its somersault runs to the end. Nothing leaves the pockets of an upright child, whatever is done during the trip.
 - **Catching and losing.** An upside-down child catches nothing. An upright one catches just the pieces within one cell, and pockets them in the order that they spilled. Every other piece that's loose stays loose until the shutter reaches it, and no longer.
 - **Switches.** At each tick, a shut switch opens if and only if the pieces at rest on its plate weigh enough, with gravity pressing them onto it. A piece counts as at rest just when it's neither rising nor falling, and the next cell toward gravity is solid. Flipping and steering never change a switch.
-- **Walls.** Neither the child nor a piece is ever in a wall or a shut gate, jumps a cell, or slips between two corners. A spilled piece starts inside the child. Money can pass a shut gate by the slot along its belt, but the child never gets past one. A game in which nothing moved would meet all of these, and movement itself is only tested.
+- **Walls.** Neither the child nor a piece is ever in a wall, a shut gate or its backstop, jumps a cell, or slips between two corners. A spilled piece starts inside the child. Money can pass a shut gate by the slot along its belt, but never gets beyond its plate, and the child never gets past the gate. A game in which nothing moved would meet all of these, and movement itself is only tested.
 - **The end of a trip.** The shop opens just when the child touches the counter upright. Otherwise the child is shut in just when the shutter reaches them. The shutter is never more than 36 columns behind.
 - **The shop.** Its budget is exactly what's in the pockets. An item can be added if and only if the money covers it, and can always be put back for its whole price. Neither changes which other items are in the basket. The basket never holds two of an item or costs more than the budget, and it's what goes home.
 
 The proofs start where a key has become a call such as `Trip.flip`, and end before anything is drawn. They take the prices, the weights and the sizes of things as given. They're about calls that return, and don't rule out every panic.
 
 ## What's only tested
-- How things move: how fast the child and the shutter go, where money lands, and that belts carry it to the plates.
+- How things move: how fast the child and the shutter go, where money lands, that belts carry it to the plates, and that what hits a backstop ends up on its plate.
 - That a piece isn't lost in the very tick when it spills.
 - That every week can be finished with all $10, at four keys a second. A search finds the keys.
 - That what a hint says can be done, at every moment of random play, and that a swoop or a flip which it suggests near the shutter gains ground.

@@ -50,7 +50,7 @@ pub fn Arcade.blocks(self, area: Area) -> Bool {
     or area.right() > @counter_column()
     or area.overlaps(@shop_front())
     or @obstacles.any(obstacle => obstacle.area.overlaps(area))
-    or @switches.any(switch => not switch.is_open and switch.gate().overlaps(area))
+    or @switches.any(switch => switch.blocks(area))
 }
 
 pub fn Arcade.weigh_switches(edit self, loose: [Loose], gravity: Side) {

@@ -41,6 +41,7 @@ fn draw_switch(edit stage: Stage, switch: Switch, load: Int) {
   if switch.is_open {
     stage.fill(Area { ..gate, width: 1 }, ":", ink(22))
   } else {
+    stage.fill(switch.backstop(), "│", ink(paint.gray))
     stage.fill(gate, "╬", ink(color))
     stage.put(
       gate.column - 1,

@@ -111,6 +111,37 @@ test "a switch shows its belt and its plate, the weight so far, and then that it
   expect picture.text(64, row, reading.char_count()) == reading
 }
 
+test "a shut switch's backstop is a thin gray line from floor to ceiling, just after its plate" {
+  layout = Arcade { switches: [Switch(55, each(space.Side.all), 6)], shop_column: 200 }
+  picture = Picture(Trip.new(layout, []))
+  for row in 0..space.rows {
+    expect picture.at(67, row) == Cell { glyph: '│', style: ink(paint.gray) }
+    expect picture.at(66, row).looks_empty() and picture.at(68, row).looks_empty()
+  }
+}
+
+test "a coin against the backstop weighs nothing until it lands, and then the backstop goes" {
+  var trip =
+    Trip.new(Arcade { switches: [Switch(50, :floor, 6)], shop_column: 200 }, [:half_dollar])
+  trip.flip()
+  trip.flip()
+  while trip.purse.loose[0].body.column() < 54 { trip.tick() }
+  trip.flip()
+  for _ in 0..30 { trip.tick() }
+  expect trip.purse.loose[0].body.is_grounded and Picture(trip).text(61, 0, 2) == "@│"
+
+  trip.flip()
+  while trip.purse.loose[0].body.row() < 14 {
+    expect not trip.arcade.switches[0].is_open and Picture(trip).text(59, 15, 8) == "███ 0/6g"
+    trip.tick()
+  }
+
+  expect trip.arcade.switches[0].is_open and trip.purse.loose[0].body.column() == 61
+  expect not draw(trip, none).text().contains("│")
+  while trip.ending() is none { trip.tick() }
+  expect trip.ending() == :at_counter and trip.purse.pockets == [:half_dollar]
+}
+
 test "the counter is drawn where the trip ends" {
   trip = moments(each(Week.all)).last() else panic("a trip has a last moment")
   expect Picture(trip).text(trip.child.body.area().right(), 14, 10) == "█".repeat(10)

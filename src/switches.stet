@@ -1,5 +1,6 @@
 // A switch is a plate that opens a gate. The plate lies beyond the gate, out of the child's reach,
-// and a belt carries money to it through a slot that's too low for the child.
+// and a belt carries money to it through a slot that's too low for the child. Until the gate
+// opens, a backstop keeps money from flying past the plate.
 import ./money { Loose }
 import ./space { Area, Side }
 
@@ -28,15 +29,25 @@ pub fn Switch.gate(self) -> Area {
   Area { column: @gate_column, row, width: gate_width, height: space.rows - 1 }
 }
 
-// A shut gate fills its columns, all but the slot along the belt.
+// A shut gate fills its columns, all but the slot along the belt, and its backstop fills the column
+// after the plate.
 pub spec fn Switch.bars(self, column: Int, row: Int) -> Bool {
   slot_row = if @side is :floor { space.rows - 1 } else { 0 }
-  not @is_open and @gate_column <= column < @gate_column + gate_width and row != slot_row
+  is_gate = @gate_column <= column < @gate_column + gate_width and row != slot_row
+  not @is_open and (is_gate or column == @gate_column + plate_distance + plate_width)
+}
+
+pub fn Switch.blocks(self, area: Area) -> Bool {
+  not @is_open and (@gate().overlaps(area) or @backstop().overlaps(area))
 }
 
 // The cells that money is in when it lies on the plate.
 pub fn Switch.plate(self) -> Area {
   Area { column: @gate_column + plate_distance, row: @side.nearest_row, width: plate_width }
+}
+
+pub fn Switch.backstop(self) -> Area {
+  Area { column: @plate().right(), row: 0, height: space.rows }
 }
 
 pub fn Switch.belt(self) -> Area {

@@ -250,3 +250,26 @@ test "a coin on a shelf just over a plate doesn't press it" {
   trip.wait(30)
   expect trip.purse.tally().on_ground == 50 and not trip.arcade.switches[0].is_open
 }
+
+// Throws a piece over a plate in columns 69 to 71, and returns where it is two seconds later.
+fn Trip.throw_over_plate(edit self) -> Body {
+  @purse.spill(_ => Body { x: space.middle_of(69), y: space.middle_of(7), x_speed: space.cell })
+  @wait(40)
+  @purse.loose[0].body
+}
+
+test "what hits the backstop ends up on the plate, and a coin in its last column" {
+  (side, kind) = (each(Side.all), each(Kind.all))
+  var trip = Trip.new(Arcade { ..empty, switches: [Switch(60, side, 60)] }, [kind])
+  trip.gravity = side
+
+  // A bill flutters back as it falls, as it does from any wall.
+  expect trip.throw_over_plate().column() == if kind.is_paper() { 69 } else { 71 }
+  expect trip.arcade.switches[0].load(trip.purse.loose, side) == kind.grams
+}
+
+test "money flies past the plate of an open gate" {
+  var trip = Trip.new(Arcade { ..empty, switches: [Switch(60, :floor, 0)] }, [each(Kind.all)])
+  trip.tick()
+  expect trip.arcade.switches[0].is_open and trip.throw_over_plate().column() > 72
+}
