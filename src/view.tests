@@ -265,6 +265,14 @@ test "R restarts the week that's being played, and keeps what earlier weeks boug
   expect player.game == at_start
 }
 
+test "a stray Q or R doesn't throw away the play" {
+  var player = ready_for(:second)
+  player.play_until(each(Interruption.playing, :paused, :shopping))
+  before = player.game
+  player.press(each("q", "r"))
+  expect not player.session.has_quit() and player.game.trip == before.trip
+}
+
 test "after the shutter, Enter tries the same week again" {
   var player = ready_for(each(Week.all))
   at_start = player.game
