@@ -1,3 +1,4 @@
+import extra/tui { Event }
 import ./arcade { Arcade }
 import ./money
 import ./shop { Item }
@@ -359,6 +360,33 @@ test "no keys can break the screen" (presses: List<Press>) {
     player.wait(press.pause)
     if player.session.has_quit() { return }
     expect player.screen().contains("Q quit")
+  }
+}
+
+fn Player.keys_but_yes(self) -> List<Event> {
+  @session.active_events().filter(event => event is not :key(:char('y' | 'Y'), _))
+}
+
+fn expect_nothing_lost(take player: Player, key: Event) {
+  before = player.game
+  player.session.send_event(key)
+  _ = player.screen()
+  expect not player.session.has_quit()
+  expect player.game.hauls.first_items(before.hauls.size) == before.hauls
+
+  is_trip_over = before.phase is :shut_in or player.game.hauls.size > before.hauls.size
+  expect is_trip_over or player.game.trip.ticks == before.trip.ticks
+}
+
+test "no key but Y quits, or loses a trip or a purchase" (from: Interruption, keys: List<Press>) {
+  set_time_limit(120s)
+  var player = ready_for(:second)
+  player.play_until(from)
+  for press in keys.first_items(12) {
+    choices = player.keys_but_yes()
+    for key in choices { expect_nothing_lost(player, key) }
+    player.session.send_event(choices[press.choice % choices.size])
+    player.wait(press.pause)
   }
 }
 
