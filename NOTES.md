@@ -2,7 +2,6 @@
 
 ## Open questions about the spec
 - **Should a bill drop straight down a backstop?** A coin that hits one falls in the plate's last column. Here a bill flutters a few columns back as it falls, as it does from any wall, and lands on the plate or on the belt that carries it there.
-- **Should Q and R ask first?** Here they act at once, and nothing is saved. Q is beside W and A, so a slip of the finger ends the whole game.
 - **Should Ctrl-Z pause, and should Esc carry on?** Here play goes on the moment that the game is back in the foreground, and Esc only pauses.
 
 ## Rules that must always hold
@@ -14,6 +13,7 @@
 6. Neither I nor my money ever goes through a wall or a shut gate.
 7. Every week can be finished without losing a cent.
 8. While a gate is shut, none of my money gets beyond its plate.
+9. From when a question is asked until I say yes, my trip, my basket and what I've bought don't change, and saying no leaves them as they were.
 
 ## Other rules that a player would notice
 - Every flip, in either direction, starts a somersault of 0.75 seconds. The child is upright when it ends, even if that's on the ceiling.
@@ -30,4 +30,6 @@
 - Every week starts with the same $10. Change isn't carried over, and nothing is saved between runs.
 - Restarting a week, even from its shop, keeps what was bought in earlier weeks.
 - The shop has one of each item each week.
-- A terminal smaller than 80 by 24 pauses the game.
+- Q asks first, except on the title, the last screen and the notice that the terminal is too small. R asks during play, in a pause and in the shop, but not before setting off or after the shutter has caught the child.
+- A question says what would be lost, and names its keys. The answering key does nothing else, and the game's other keys are ignored, including Q and R. Saying no goes back to the screen that was left, or to a pause from play.
+- A terminal smaller than 80 by 24 pauses the game. An open question waits behind that notice, and can't be answered until it shows again.

@@ -17,7 +17,9 @@ It needs a terminal of at least 80 by 24.
 | Enter | Start. In the shop, take an item or put it back |
 | N | Pay, and go on to the next week |
 | P or Esc | Pause. P or Enter carries on |
-| R, Q | Restart the week, quit |
+| R, Q | Restart the week, quit. Each asks before it throws away your play |
+| Y, N or Esc | Answer yes, or no |
+| Ctrl-C | Quit at once |
 
 ## What's proved
 - **Money.** Every week starts with $10 in the pockets. The money in pockets, in the air, on the ground and lost always adds up to the starting sum.
@@ -27,15 +29,16 @@ It needs a terminal of at least 80 by 24.
 - **Walls.** Neither the child nor a piece is ever in a wall, a shut gate or its backstop, jumps a cell, or slips between two corners. A spilled piece starts inside the child. Money can pass a shut gate by the slot along its belt, but never gets beyond its plate, and the child never gets past the gate. A game in which nothing moved would meet all of these, and movement itself is only tested.
 - **The end of a trip.** The shop opens just when the child touches the counter upright. Otherwise the child is shut in just when the shutter reaches them. The shutter is never more than 36 columns behind.
 - **The shop.** Its budget is exactly what's in the pockets. An item can be added if and only if the money covers it, and can always be put back for its whole price. Neither changes which other items are in the basket. The basket never holds two of an item or costs more than the budget, and it's what goes home.
+- **Questions.** Asking whether to quit or restart pauses any play. From then on, no key but Y and no tick of the clock changes the week, the trip, the basket, the selected item or what's been bought, up to and including the moment that the question closes. That N and Esc close it, and then do nothing more, is only tested.
 
-The proofs start where a key has become a call such as `Trip.flip`, and end before anything is drawn. They take the prices, the weights and the sizes of things as given. They're about calls that return, and don't rule out every panic.
+Apart from those about questions, the proofs start where a key has become a call such as `Trip.flip`. They all end before anything is drawn. They take the prices, the weights and the sizes of things as given. They're about calls that return, and don't rule out every panic.
 
 ## What's only tested
 - How things move: how fast the child and the shutter go, where money lands, that belts carry it to the plates, and that what hits a backstop ends up on its plate.
 - That a piece isn't lost in the very tick when it spills.
 - That every week can be finished with all $10, at four keys a second. A search finds the keys.
 - That what a hint says can be done, at every moment of random play, and that a swoop or a flip which it suggests near the shutter gains ground.
-- What each key does, including which week R restarts, and how long a tick is.
+- What each key does, including when Q and R ask and which week R restarts, and how long a tick is.
 - The screens. Along a beginner's route through each week, the money, the child and the walls are checked to be drawn where the rules have them. Decoration isn't checked.
 
 A check at run time also makes sure that nothing moves more than one cell in a tick. It's proved never to fail.

@@ -5,6 +5,9 @@ import ./weeks { Week }
 
 pub type Phase = title | ready | playing | paused | shut_in | shopping(Basket) | home
 
+// What the player is asked before any play is thrown away.
+pub type Question = quit | restart
+
 // What the child took home from one week.
 pub data Haul { week: Week, basket: Basket }
 
@@ -17,10 +20,15 @@ pub type Game {
   pub readonly week: Week,
   pub trip: Trip,
   pub readonly phase: Phase = :title,
+  // While a question is open, `phase` is where the player goes back to by saying no.
+  pub readonly question: Question? = none,
   pub readonly selected: Item = :gumball,
   pub readonly hauls: List<Haul> = [],
   pub readonly recent_catch: Catch? = none,
 }
+  // Play never goes on behind a question.
+  claim @question is none or @phase is not :playing
+
   // Only a tick leads into the shop, and nothing changes the budget there.
   claim every pub method except [tick] {
     if @phase is :shopping(basket) {
@@ -45,15 +53,33 @@ pub fn Game.start_week(edit self, week: Week) {
   claim @week == week and @hauls == old @hauls
 
   (@week, @trip, @phase, @selected) = (week, new_trip(week), :ready, :gumball)
-  @recent_catch = none
+  (@question, @recent_catch) = (none, none)
 }
 
 pub fn Game.resume(edit self) {
+  proved require @question is none
+
   if @phase is :ready | :paused { @phase = :playing }
 }
 
 pub fn Game.pause(edit self) {
   if @phase is :playing { @phase = :paused }
+}
+
+pub fn Game.ask(edit self, question: Question) {
+  @pause()
+  @question = question
+}
+
+pub fn Game.dismiss_question(edit self) { @question = none }
+
+// Whether all of the player's progress is as it was in `earlier`, with any play paused.
+pub spec fn Game.is_held_at(self, earlier: Game) -> Bool {
+  @week == earlier.week
+    and @trip == earlier.trip
+    and @selected == earlier.selected
+    and @hauls == earlier.hauls
+    and @phase == if earlier.phase is :playing { :paused } else { earlier.phase }
 }
 
 pub fn Game.tick(edit self) {

@@ -10,18 +10,24 @@ with Env = FakeEnv.new(),
   Stdout, Console = FakeStdout.new(),
   Terminal = FakeTerminal.new()
 
-test "q quits, and the terminal is put back" {
-  // If the q were lost, the program would rightly keep running.
+test "q and y quit, and the terminal is put back" {
+  // If a key were lost, the program would rightly keep running.
   run_as_written()
   Stdin.after(1s, "\r\r ")
-  Stdin.after(2s, "q")
+  Stdin.after(2s, "qy")
   expect main() == 0 and Terminal.mode is :normal
   expect Stdout.out.contains("Space flip")
 }
 
-test "Ctrl-C isn't a success" {
+test "q on the title screen exits at once" {
   run_as_written()
-  Stdin.after(1s, "\x03")
+  Stdin.after(1s, "q")
+  expect main() == 0
+}
+
+test "Ctrl-C isn't a success, and doesn't wait for a question to be answered" {
+  run_as_written()
+  Stdin.after(1s, each("\x03", "\r\rq\x03", "\r\rr\x03"))
   expect main() == 130
 }
 

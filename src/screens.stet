@@ -1,7 +1,7 @@
 // Puts together the screen for each phase of the game.
 import extra/tui { Frame }
 import ./counter
-import ./game { Game, Phase }
+import ./game { Game, Phase, Question }
 import ./paint { bold, ink }
 import ./scene
 import ./status
@@ -9,6 +9,7 @@ import ./title
 import ./trip { Trip }
 
 const progress_width = 30
+const answer_keys = "Y yes   N or Esc no"
 
 pub fn draw(game: Game) -> Frame {
   var frame = paint.blank(paint.columns, paint.rows)
@@ -24,7 +25,9 @@ pub fn draw(game: Game) -> Frame {
       counter.draw(edit frame, basket, game.selected, game.trip.purse.starting_cents)
   }
 
-  paint.centered(edit frame, paint.rows - 1, keys(game.phase), ink(paint.gray))
+  if game.question is some(question) { draw_question(edit frame, question, game.phase) }
+  footer = if game.question is none { keys(game.phase) } else { answer_keys }
+  paint.centered(edit frame, paint.rows - 1, footer, ink(paint.gray))
   frame
 }
 
@@ -49,6 +52,17 @@ fn draw_progress(edit frame: Frame, trip: Trip) {
   frame.put(42, 0, "·".repeat(progress_width), ink(paint.gray))
   frame.put(42, 0, "━".repeat(done), ink(paint.cyan))
   frame.put(43 + progress_width, 0, "SHOP", bold(paint.gold))
+}
+
+// A question is taller than any phase's banner, and so hides it.
+fn draw_question(edit frame: Frame, question: Question, phase: Phase) {
+  (heading, purchases) = match question {
+    :quit => ("Quit the game?", "All that you've bought would go too.")
+    :restart => ("Restart the week?", "You'd keep what earlier weeks bought.")
+  }
+
+  loss = if phase is :shopping(_) { "this trip and your basket" } else { "this week's trip" }
+  draw_banner(edit frame, [heading, "You'd lose {loss}.", purchases, "", answer_keys])
 }
 
 fn draw_banner(edit frame: Frame, lines: [Text]) {

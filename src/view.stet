@@ -1,6 +1,6 @@
 // What each key does, and where the screen goes on the terminal.
 import extra/term_ui as ui
-import ./game { Game }
+import ./game { Game, Question }
 import ./paint
 import ./screens
 import ./weeks { Week }
@@ -9,12 +9,18 @@ const tick_time = 50ms
 
 // This runs again after every key or timer, so it changes the state only inside a handler.
 pub fn show(edit game: Game) {
-  if pressed('q') { ui.quit() }
+  // Asking a question, leaving it open and saying no all leave the game as it was.
+  claim if game.question is not none { game.is_held_at(old game) }
+  claim if (old game.question) is not none {
+    game.is_held_at(old game) or pressed('y') returned true
+  }
+
   ui.with_size((columns, rows) => {
     if columns < paint.columns or rows < paint.rows {
       // Pausing twice is the same as pausing once, so this needs no handler.
       game.pause()
       ui.text("Make the terminal at least {paint.columns} by {paint.rows}, or press Q to quit.")
+      if pressed('q') { ui.quit() }
       return
     }
 
@@ -27,7 +33,31 @@ pub fn show(edit game: Game) {
 }
 
 fn handle_events(edit game: Game) {
-  if game.phase is not :title | :home and pressed('r') { game.start_week(game.week) }
+  if game.question is some(question) {
+    answer(edit game, question)
+  } else if pressed('q') {
+    if game.phase is :title | :home { ui.quit() } else { game.ask(:quit) }
+  } else if game.phase is not :title | :home and pressed('r') {
+    if game.phase is :ready | :shut_in { game.start_week(game.week) } else { game.ask(:restart) }
+  } else {
+    handle_phase(edit game)
+  }
+}
+
+fn answer(edit game: Game, question: Question) {
+  if pressed('y') {
+    match question {
+      :quit => ui.quit()
+      :restart => game.start_week(game.week)
+    }
+  }
+
+  if pressed('n') or ui.is_pressed(:escape) { game.dismiss_question() }
+}
+
+fn handle_phase(edit game: Game) {
+  proved require game.question is none
+
   match game.phase {
     :title => choose_week(edit game)
     :home => if ui.is_pressed(:enter) { game = Game.new() }

@@ -258,11 +258,11 @@ fn Player.play_until(edit self, interruption: Interruption) {
   }
 }
 
-test "R restarts the week that's being played, and keeps what earlier weeks bought" {
+test "R and Y restart the week that's being played, and keep what earlier weeks bought" {
   var player = ready_for(each(Week.all))
   at_start = player.game
-  player.play_until(each(Interruption.all))
-  player.press("r")
+  player.play_until(each(Interruption.playing, :paused, :shopping))
+  player.press(each("ry", "RY"))
   expect player.game == at_start
 }
 
@@ -274,11 +274,100 @@ test "a stray Q or R doesn't throw away the play" {
   expect not player.session.has_quit() and player.game.trip == before.trip
 }
 
-test "after the shutter, Enter tries the same week again" {
+test "a question ignores the other keys, and nothing moves until it's answered" {
+  (key, heading) = each(("q", "Quit the game?"), ("r", "Restart the week?"))
+  var player = ready_for(:first)
+  player.play_until(:playing)
+  trip = player.game.trip
+  expect trip.purse.tally().in_air > 0
+
+  player.press("{key} w\rrqsadp")
+  player.wait(100)
+  expect player.screen().contains(heading) and not player.session.has_quit()
+  player.press("n")
+  player.wait(5)
+  expect player.screen().contains("Paused") and player.game.trip == trip
+  player.press(each("qy", "QY"))
+  expect player.session.has_quit()
+}
+
+test "saying no goes back to the screen that was left, or to a pause, and does nothing else" {
+  var player = ready_for(:second)
+  if each(false, true) { player.play_until(each(Interruption.all)) }
+  var expected = copy player
+  expected.game.pause()
+
+  player.press(if player.game.phase is :ready | :shut_in { "Q" } else { each("Q", "R") })
+  expect player.game.question is not none
+  player.press(each("n", "N", "\x1b"))
+  player.wait(2)
+  expect player.game == expected.game and player.screen() == expected.screen()
+}
+
+test "a question says what would be lost, and names no keys but its own" {
+  var player = ready_for(:second)
+  from = each(Interruption.playing, :shopping)
+  player.play_until(from)
+  (key, purchases) = each(("q", "you've bought would go"), ("r", "keep what earlier weeks bought"))
+  player.press(key)
+  screen = player.screen()
+  expect screen.contains("You'd lose this") and screen.contains(purchases)
+  expect screen.contains("your basket") == (from is :shopping)
+  expect screen.contains("Y yes   N or Esc no")
+  expect not screen.contains("Enter") and not screen.contains("Q quit")
+}
+
+test "in the shop, R and N keep the basket without paying, and R and Y restart the week" {
+  var player = ready_for(:second)
+  at_start = player.game
+  player.press("\r")
+  player.go_to_counter()
+  player.press("sss\r")
+  in_shop = player.game
+  player.press(each("rn", "r\rs\rn"))
+  expect player.game == in_shop and player.screen().contains(">  [x] Comic")
+  player.press("ry")
+  expect player.game == at_start and player.screen().contains("Pockets $10.00")
+  expect player.game.hauls.map(haul => haul.basket.items) == [[:gumball]]
+}
+
+test "Q quits at once on the title screen and at home" {
+  var player = Player {}
+  if each(false, true) {
+    player.press("4\r")
+    player.go_to_counter()
+    player.press("n")
+  }
+
+  player.press(each("q", "Q"))
+  expect player.session.has_quit()
+}
+
+test "a question waits behind the notice that the terminal is too small, where Q quits at once" {
+  var player = setting_off()
+  player.press(each("q", "r"))
+  asking = player.screen()
+  player.session.resize((79, 24))
+  player.press(each("y", "n"))
+  player.session.resize((80, 24))
+  expect player.screen() == asking and not player.session.has_quit()
+  player.session.resize(each((79, 24), (0, 0)))
+  player.press("q")
+  expect player.session.has_quit()
+}
+
+test "after the shutter, Enter or R tries the same week again without asking" {
   var player = ready_for(each(Week.all))
   at_start = player.game
   player.play_until(:shut_in)
-  player.press("\r")
+  player.press(each("\r", "r"))
+  expect player.game == at_start
+}
+
+test "R doesn't ask before the child has set off" {
+  var player = ready_for(:second)
+  at_start = player.game
+  player.press("r")
   expect player.game == at_start
 }
 
@@ -359,7 +448,7 @@ test "no keys can break the screen" (presses: List<Press>) {
     player.session.send_event(events[press.choice % events.size])
     player.wait(press.pause)
     if player.session.has_quit() { return }
-    expect player.screen().contains("Q quit")
+    expect player.screen().contains(if player.game.question is none { "Q quit" } else { "Y yes" })
   }
 }
 
