@@ -31,6 +31,14 @@ test "Ctrl-C isn't a success, and doesn't wait for a question to be answered" {
   expect main() == 130
 }
 
+test "a game that was playing comes back from Ctrl-Z paused" {
+  run_as_written()
+  Stdin.after(1s, "\r\r")
+  Stdin.after(2s, "\x1a")
+  Stdin.after(5s, "\x03")
+  expect main() == 130 and Stdout.out.contains("Paused")
+}
+
 test "the terminal is put back after SIGTERM" {
   run_as_written()  // If the signal were lost, the program would rightly keep running.
   Signals.after(1s, :term)

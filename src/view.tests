@@ -142,11 +142,11 @@ test "nothing moves or spills while the game is paused" {
   expect player.game.trip.ticks == 10
 }
 
-test "P or Esc pauses, and P or Enter carries on" {
+test "P or Esc pauses, and P, Esc or Enter carries on" {
   var player = setting_off()
   player.press(each("p", "P", "\x1b"))
   expect player.game.phase is :paused
-  player.press(each("p", "P", "\r"))
+  player.press(each("p", "P", "\x1b", "\r"))
   expect player.game.phase is :playing
 }
 
