@@ -7,15 +7,28 @@ import ./switches { Switch }
 import ./trip { Trip }
 
 // A Session runs the view with no terminal.
-type Player { game: Game = Game.new(), session: ui.Session = ui.Session.new((80, 24)) }
+type Player {
+  game: Game = Game.new(),
+  session: ui.Session = ui.Session.new((80, 24)),
+  suspensions: Int = 0,
+}
 
 fn Player.screen(edit self) -> Text {
   edit game = @game
-  @session.render((edit provider) => with ui.View = edit provider { show(edit game) }).text()
+  frame = @session.render((edit provider) => with ui.View = edit provider { show(edit game) })
+
+  // This is where main would suspend the program. The view gets no keys until it has.
+  if @session.take_hand_over() { @suspensions += 1 }
+  frame.text()
 }
 
 fn Player.press(edit self, keys: Str) {
   @session.send_keys(keys)
+  _ = @screen()
+}
+
+fn Player.send(edit self, key: Event) {
+  @session.send_event(key)
   _ = @screen()
 }
 
@@ -148,6 +161,16 @@ test "P or Esc pauses, and P, Esc or Enter carries on" {
   expect player.game.phase is :paused
   player.press(each("p", "P", "\x1b", "\r"))
   expect player.game.phase is :playing
+}
+
+test "any key that only pauses also carries on" {
+  var player = setting_off()
+  playing = player.game
+  key = each(player.session.active_events())
+  player.send(key)
+  is_plain_pause = player.screen().contains("Paused") and player.suspensions == 0
+  player.send(key)
+  if is_plain_pause { expect player.game == playing }
 }
 
 test "a terminal that's too small pauses the game, and Q still quits" {
@@ -458,8 +481,7 @@ fn Player.keys_but_yes(self) -> List<Event> {
 
 fn expect_nothing_lost(take player: Player, key: Event) {
   before = player.game
-  player.session.send_event(key)
-  _ = player.screen()
+  player.send(key)
   expect not player.session.has_quit()
   expect player.game.hauls.first_items(before.hauls.size) == before.hauls
 
@@ -476,6 +498,41 @@ test "no key but Y quits, or loses a trip or a purchase" (from: Interruption, ke
     for key in choices { expect_nothing_lost(player, key) }
     player.session.send_event(choices[press.choice % choices.size])
     player.wait(press.pause)
+  }
+}
+
+// The ways to lose sight of the game.
+type Absence = suspended | shrunk
+
+fn expect_game_waits(take player: Player, absence: Absence) {
+  var expected = copy player
+  expected.game.pause()
+  match absence {
+    :suspended => player.press("\x1a")
+    :shrunk => player.session.resize((40, 10))
+  }
+
+  player.wait(2)
+  player.session.resize((80, 24))
+  player.wait(2)
+  expect player.game == expected.game and player.screen() == expected.screen()
+  expect (player.suspensions > expected.suspensions) == (absence is :suspended)
+}
+
+test "every screen waits for a player who's away" (from: Interruption, presses: List<Press>) {
+  set_time_limit(120s)
+  var player = ready_for(:fourth)
+  player.play_until(from)
+  var moments: List<Player> = [setting_off(), Player {}, player]
+  for press in presses.first_items(12) {
+    choices = player.keys_but_yes()
+    player.send(choices[press.choice % choices.size])
+    player.wait(press.pause)
+    moments.push(player)
+  }
+
+  for moment in moments {
+    for absence in Absence.all { expect_game_waits(moment, absence) }
   }
 }
 
