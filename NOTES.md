@@ -2,7 +2,6 @@
 
 ## Open questions about the spec
 - **Should a bill drop straight down a backstop?** A coin that hits one falls in the plate's last column. Here a bill flutters a few columns back as it falls, as it does from any wall, and lands on the plate or on the belt that carries it there.
-- **Should Ctrl-Z pause, and should Esc carry on?** Here play goes on the moment that the game is back in the foreground, and Esc only pauses.
 
 ## Rules that must always hold
 1. My money never appears or vanishes: pockets, air, ground and lost behind add up to what I started with.
@@ -32,4 +31,5 @@
 - The shop has one of each item each week.
 - Q asks first, except on the title, the last screen and the notice that the terminal is too small. R asks during play, in a pause and in the shop, but not before setting off or after the shutter has caught the child.
 - A question says what would be lost, and names its keys. The answering key does nothing else, and the game's other keys are ignored, including Q and R. Saying no goes back to the screen that was left, or to a pause from play.
+- After Ctrl-Z, a game that was playing comes back paused, and any other screen as it was, even with a question open.
 - A terminal smaller than 80 by 24 pauses the game. An open question waits behind that notice, and can't be answered until it shows again.

@@ -16,10 +16,11 @@ It needs a terminal of at least 80 by 24.
 | → or D | Swoop forward, and dive faster |
 | Enter | Start. In the shop, take an item or put it back |
 | N | Pay, and go on to the next week |
-| P or Esc | Pause. P or Enter carries on |
+| P or Esc | Pause. P, Esc or Enter carries on |
 | R, Q | Restart the week, quit. Each asks before it throws away your play |
 | Y, N or Esc | Answer yes, or no |
 | Ctrl-C | Quit at once |
+| Ctrl-Z | Go to the shell. After `fg`, play is paused |
 
 ## What's proved
 - **Money.** Every week starts with $10 in the pockets. The money in pockets, in the air, on the ground and lost always adds up to the starting sum.
@@ -39,6 +40,7 @@ Apart from those about questions, the proofs start where a key has become a call
 - That every week can be finished with all $10, at four keys a second. A search finds the keys.
 - That what a hint says can be done, at every moment of random play, and that a swoop or a flip which it suggests near the shutter gains ground.
 - What each key does, including when Q and R ask and which week R restarts, and how long a tick is.
+- That the game waits after Ctrl-Z, and while the terminal is too small.
 - The screens. Along a beginner's route through each week, the money, the child and the walls are checked to be drawn where the rules have them. Decoration isn't checked.
 
 A check at run time also makes sure that nothing moves more than one cell in a tick. It's proved never to fail.

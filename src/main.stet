@@ -17,9 +17,13 @@ const time_to_stop = 5s
 fn run_on_screen(edit game: Game) -> ui.Ending {
   (ending, received) = terminal.full_screen(time_to_stop, screen => with ScreenIo = screen.io() {
     options = ui.Options { uses_mouse: false, uses_alt: false }
-    ui.run(edit game, options, (edit draft, edit provider) => with ui.View = edit provider {
-      view.show(edit draft)
-    })
+    ui.run_with_hand_over(
+      edit game,
+      options,
+      (edit draft, edit provider) => with ui.View = edit provider { view.show(edit draft) },
+      // The view hands over at Ctrl-Z. If the program can't be suspended, it's just left paused.
+      on_hand_over: (edit _game) => { _ = ScreenIo.suspend() },
+    )
   })
 
   // If a signal stopped the program, it exits by that signal once main has returned.

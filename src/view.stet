@@ -15,6 +15,12 @@ pub fn show(edit game: Game) {
     game.is_held_at(old game) or pressed('y') returned true
   }
 
+  // Left to itself, term_ui would suspend the program without telling the game.
+  if ui.is_pressed(:char('z'), mods: :ctrl) {
+    game.pause()
+    ui.hand_over()
+  }
+
   ui.with_size((columns, rows) => {
     if columns < paint.columns or rows < paint.rows {
       // Pausing twice is the same as pausing once, so this needs no handler.
@@ -61,7 +67,8 @@ fn handle_phase(edit game: Game) {
   match game.phase {
     :title => choose_week(edit game)
     :home => if ui.is_pressed(:enter) { game = Game.new() }
-    :ready | :paused => if ui.is_pressed(:enter) or pressed('p') { game.resume() }
+    :ready => if ui.is_pressed(:enter) or pressed('p') { game.resume() }
+    :paused => if ui.is_pressed(:enter) or pressed_pause() { game.resume() }
     :playing => play(edit game)
     :shut_in => if ui.is_pressed(:enter) { game.start_week(game.week) }
     :shopping(_) => go_shopping(edit game)
@@ -82,7 +89,7 @@ fn play(edit game: Game) {
   if ui.is_pressed(:left) or pressed('a') { game.trip.steer(:back) }
   if ui.is_pressed(:right) or pressed('d') { game.trip.steer(:swoop) }
   if ui.every("tick", tick_time) { game.tick() }
-  if ui.is_pressed(:escape) or pressed('p') { game.pause() }
+  if pressed_pause() { game.pause() }
 }
 
 // Space does nothing here, since a player may still be flipping as the shop comes up.
@@ -101,3 +108,4 @@ fn pressed(letter: Char) -> Bool {
 
 fn pressed_up() -> Bool { ui.is_pressed(:up) or pressed('w') }
 fn pressed_down() -> Bool { ui.is_pressed(:down) or pressed('s') }
+fn pressed_pause() -> Bool { ui.is_pressed(:escape) or pressed('p') }

@@ -163,6 +163,26 @@ test "P or Esc pauses, and P, Esc or Enter carries on" {
   expect player.game.phase is :playing
 }
 
+test "after Ctrl-Z nothing has moved, Esc carries on, and Esc again pauses" {
+  var player = ready_for(:first)
+  player.play_until(:playing)
+  trip = player.game.trip
+  player.press("\x1a")
+  player.wait(10)
+  expect player.screen().contains("Paused") and player.game.trip == trip
+  for _ in 0..2 {
+    player.press("\x1b")
+    player.wait(10)
+    expect player.game.trip.ticks == trip.ticks + 10
+  }
+}
+
+test "Esc doesn't set off" {
+  var player = ready_for(:first)
+  player.press("\x1b")
+  expect player.game.phase is :ready
+}
+
 test "any key that only pauses also carries on" {
   var player = setting_off()
   playing = player.game
@@ -528,6 +548,7 @@ test "every screen waits for a player who's away" (from: Interruption, presses: 
     choices = player.keys_but_yes()
     player.send(choices[press.choice % choices.size])
     player.wait(press.pause)
+    if player.session.has_quit() { break }
     moments.push(player)
   }
 
