@@ -60,3 +60,15 @@ pub fn wild_trip(week: Week, seed: u64) -> List<Trip> {
     }
   }
 }
+
+// Returns a wild trip's moments, and then those that would follow if the player gave up at one.
+pub fn wild_and_abandoned_trip(week: Week, seed: u64) -> List<Trip> {
+  var moments = wild_trip(week, seed)
+  var idle = moments[Int(seed % u64(moments.size))]
+  while idle.ending() is none {
+    idle.tick()
+    moments.push(idle)
+  }
+
+  moments
+}

@@ -77,14 +77,7 @@ fn is_good_advice(advice: Hint, current: Trip) -> Bool {
 }
 
 fn expect_good_advice(week: Week, seed: u64) {
-  var moments = bot.wild_trip(week, seed)
-  var idle = moments[Int(seed % u64(moments.size))]
-  while idle.ending() is none {
-    idle.tick()
-    moments.push(idle)
-  }
-
-  for current in moments {
+  for current in bot.wild_and_abandoned_trip(week, seed) {
     if hint(current) is some(advice) { expect is_good_advice(advice, current) }
   }
 }
