@@ -24,7 +24,7 @@
 - An open switch stays open when the weight comes off, so the player can take the money back, and a gate never shuts on the child.
 - A child whom the shutter catches starts that week again.
 - Money is lost when the shutter reaches it. The shutter is slower than a walk, but never more than 36 columns behind.
-- A hint never asks for what can't work. With the shutter near, it says to swoop if the way is clear, and to flip if that would clear it.
+- A hint never asks for what can't work. With the shutter near, it says to swoop if the way is clear, and to flip if that would clear it. Those two hints are red, and no other is.
 - The trip ends when the child touches the counter upright. Money that's still loose then can't be spent.
 - Every week starts with the same $10. Change isn't carried over, and nothing is saved between runs.
 - Restarting a week, even from its shop, keeps what was bought in earlier weeks.

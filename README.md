@@ -38,7 +38,7 @@ Apart from those about questions, the proofs start where a key has become a call
 - How things move: how fast the child and the shutter go, where money lands, that belts carry it to the plates, and that what hits a backstop ends up on its plate.
 - That a piece isn't lost in the very tick when it spills.
 - That every week can be finished with all $10, at four keys a second. A search finds the keys.
-- That what a hint says can be done, at every moment of random play, and that a swoop or a flip which it suggests near the shutter gains ground.
+- That what a hint says can be done, at every moment of random play, and that a swoop or a flip which it suggests near the shutter gains ground. That just those two warnings are red.
 - What each key does, including when Q and R ask and which week R restarts, and how long a tick is.
 - That the game waits after Ctrl-Z, and while the terminal is too small.
 - The screens. Along a beginner's route through each week, the money, the child and the walls are checked to be drawn where the rules have them. Decoration isn't checked.

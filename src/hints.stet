@@ -5,14 +5,14 @@ import ./trip { Trip }
 const shutter_warning_columns = 10
 const gate_warning_columns = 40
 
-pub table Hint | text: Str {
-  hurry        | "The shutter is right behind you! Swoop ahead with →."
-  flip_past    | "The shutter is right behind you! Press Space to get past what's in your way."
-  feed_gate    | "Spill coins onto the >>> belt. Tap Space twice to spill where you stand."
-  change_side  | "This gate's belt is on the other side. Flip, and let the coins fall on it."
-  go_back      | "There's money behind you. Double back with ← before the shutter takes it."
-  enter_shop   | "The shop's door is on the floor. Whatever's in your pockets is yours to spend."
-  first_flip   | "Press Space to fall up, over whatever is in your way."
+pub table Hint | is_urgent: Bool | text: Str {
+  hurry        | true            | "The shutter is right behind you! Swoop ahead with →."
+  flip_past    | true            | "The shutter is right behind you! Press Space to get past what's in your way."
+  feed_gate    | false           | "Spill coins onto the >>> belt. Tap Space twice to spill where you stand."
+  change_side  | false           | "This gate's belt is on the other side. Flip, and let the coins fall on it."
+  go_back      | false           | "There's money behind you. Double back with ← before the shutter takes it."
+  enter_shop   | false           | "The shop's door is on the floor. Whatever's in your pockets is yours to spend."
+  first_flip   | false           | "Press Space to fall up, over whatever is in your way."
 }
 
 pub fn hint(current: Trip) -> Hint? {

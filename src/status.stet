@@ -9,7 +9,7 @@ pub fn draw(edit frame: Frame, row: Int, current: Trip) {
   draw_pockets(edit frame, row, current)
   draw_tally(edit frame, row + 1, current)
   if hints.hint(current) is some(hint) {
-    color = if hint is :hurry { paint.red } else { paint.cyan }
+    color = if hint.is_urgent { paint.red } else { paint.cyan }
     paint.centered(edit frame, row + 3, hint.text, ink(color))
   }
 }
