@@ -37,6 +37,9 @@ test "a game that was playing comes back from Ctrl-Z paused" {
   Stdin.after(2s, "\x1a")
   Stdin.after(5s, "\x03")
   expect main() == 130 and Stdout.out.contains("Paused")
+
+  // It gave the screen back to the shell at Ctrl-Z, and again at the end.
+  expect Stdout.out.utf8_lossy().count("\x1b[?1049l") == 2
 }
 
 test "the terminal is put back after SIGTERM" {
