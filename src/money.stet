@@ -16,6 +16,32 @@ pub fn Kind.is_paper(self) -> Bool { self is :one_dollar | :five_dollars }
 // A piece of money that's in the air or on the ground.
 pub data Loose { kind: Kind, body: Body }
 
+const largest_first: [Kind; 6] = [
+  :five_dollars,
+  :one_dollar,
+  :half_dollar,
+  :quarter,
+  :dime,
+  :nickel,
+]
+
+// Returns the fewest pieces that make this sum, largest first.
+pub fn make_change(cents: Int) -> List<Kind> {
+  // Every piece and every price is a whole number of nickels.
+  require cents >= 0, cents % 5 == 0
+  claim result.sum(kind => kind.cents) == cents
+
+  var pieces = List<Kind>(), owed = cents
+  for kind in largest_first {
+    while owed >= kind.cents {
+      pieces.push(kind)
+      owed -= kind.cents
+    }
+  }
+
+  pieces
+}
+
 pub fn dollars(cents: Int) -> Text {
   require cents >= 0
 
