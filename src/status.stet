@@ -5,6 +5,8 @@ import ./money { dollars }
 import ./paint { bold, ink }
 import ./trip { Trip }
 
+const piece_width = 2  // a glyph and a space
+
 pub fn draw(edit frame: Frame, row: Int, current: Trip) {
   draw_pockets(edit frame, row, current)
   draw_tally(edit frame, row + 1, current)
@@ -22,6 +24,15 @@ fn draw_pockets(edit frame: Frame, row: Int, current: Trip) {
   }
 
   for index, kind in current.purse.pockets.reversed() {
+    // If the rest won't fit, their number goes in the last place where there's room for it.
+    (unlisted, room) =
+      (current.purse.pockets.size - index, frame.columns - frame.write_position().0)
+    more = "+{unlisted} more"
+    if room < unlisted * piece_width and room < more.size + piece_width {
+      frame.append(more, ink(paint.gray))
+      return
+    }
+
     frame.append(paint.money_glyph(kind), paint.money_style(kind))
     frame.append(" ", ink(paint.white))
     if index < trip.pieces_per_flip {

@@ -1,5 +1,7 @@
 import extra/tui { Style }
+import ./arcade { Arcade }
 import ./bot
+import ./money { Kind }
 import ./weeks { Week }
 
 const warning = "The shutter is right behind you!"
@@ -25,5 +27,18 @@ test "a hint is red if it warns of the shutter, and calm otherwise" (week: Week,
     hint = hints.hint(current) else continue
     color = if hint.text.starts_with(warning) { paint.red } else { paint.cyan }
     expect style_of(hint.text, current) == ink(color)
+  }
+}
+
+test "Next out lists 21 pieces, and with any more it ends by saying how many it left out" {
+  size = each(1..=120)
+  var frame = paint.blank(paint.columns, 4)
+  draw(edit frame, 0, Trip.new(Arcade { shop_column: 200 }, List.filled(size, Kind.half_dollar)))
+  line = frame.text().lines()[0].trim()
+  listed = line.count("@")
+  expect if size <= 21 {
+    listed == size and line.count("more") == 0
+  } else {
+    listed >= 16 and line.ends_with("@ +{size - listed} more")
   }
 }
