@@ -1,4 +1,5 @@
 // The whole game: which week it is, and which part of it the player is in.
+import ./child { Stride }
 import ./shop { Basket, Item }
 import ./trip { Trip }
 import ./weeks { Week }
@@ -18,7 +19,7 @@ const catch_shown_ticks = 15
 
 pub type Game {
   pub readonly week: Week,
-  pub trip: Trip,
+  pub readonly trip: Trip,
   pub readonly phase: Phase = :title,
   // While a question is open, `phase` is where the player goes back to by saying no.
   pub readonly question: Question? = none,
@@ -65,6 +66,10 @@ pub fn Game.resume(edit self) {
 pub fn Game.pause(edit self) {
   if @phase is :playing { @phase = :paused }
 }
+
+pub fn Game.flip(edit self) { @trip.flip() }
+
+pub fn Game.steer(edit self, stride: Stride) { @trip.steer(stride) }
 
 pub fn Game.ask(edit self, question: Question) {
   @pause()

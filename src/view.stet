@@ -83,11 +83,11 @@ fn choose_week(edit game: Game) {
 }
 
 fn play(edit game: Game) {
-  if pressed(' ') { game.trip.flip() }
-  if pressed_up() and game.trip.gravity is :floor { game.trip.flip() }
-  if pressed_down() and game.trip.gravity is :ceiling { game.trip.flip() }
-  if ui.is_pressed(:left) or pressed('a') { game.trip.steer(:back) }
-  if ui.is_pressed(:right) or pressed('d') { game.trip.steer(:swoop) }
+  if pressed(' ') { game.flip() }
+  if pressed_up() and game.trip.gravity is :floor { game.flip() }
+  if pressed_down() and game.trip.gravity is :ceiling { game.flip() }
+  if ui.is_pressed(:left) or pressed('a') { game.steer(:back) }
+  if ui.is_pressed(:right) or pressed('d') { game.steer(:swoop) }
   if ui.every("tick", tick_time) { game.tick() }
   if pressed_pause() { game.pause() }
 }

@@ -1,5 +1,6 @@
 import extra/tui { Event }
 import ./arcade { Arcade }
+import ./game { replace_trip, tick_trip }
 import ./money
 import ./shop { Item }
 import ./space { Side }
@@ -113,7 +114,7 @@ test "the whole screen shows a spilled coin in its place beside the child" {
 
 test "the screen tells money in the air from money on the ground and money that's lost" {
   var player = setting_off()
-  player.game.trip = Trip.new(Arcade { shop_column: 200 }, [:one_dollar, :half_dollar])
+  replace_trip(edit player.game, Trip.new(Arcade { shop_column: 200 }, [:one_dollar, :half_dollar]))
   player.press(" ")
   player.wait(20)
   expect player.screen().contains("$0.00  +  air $1.00  +  ground $0.50  +  lost $0.00  =  $1.50")
@@ -124,10 +125,12 @@ test "the screen tells money in the air from money on the ground and money that'
 test "two double taps at a shut gate put all eight quarters on its plate" {
   switch = Switch(150, each(Side.all), 60)
   var player = setting_off()
-  player.game.trip =
-    Trip.new(Arcade { switches: [switch], shop_column: 300 }, List.filled(8, money.Kind.quarter))
+  replace_trip(
+    edit player.game,
+    Trip.new(Arcade { switches: [switch], shop_column: 300 }, List.filled(8, money.Kind.quarter)),
+  )
   if switch.side is :ceiling { player.press(" ") }
-  while player.game.trip.child.body.area().right() < 150 { player.game.trip.tick() }
+  while player.game.trip.child.body.area().right() < 150 { tick_trip(edit player.game) }
   expect player.game.trip.purse.pockets.size == 8 and player.game.trip.shutter_column() == 147 - 36
 
   for ticks in [3, 15, 3, 60] {
@@ -215,7 +218,11 @@ test "a child whom the shutter catches starts the week again" {
 
 // Walks straight to the counter with $2.25.
 fn Player.go_to_counter(edit self) {
-  @game.trip = Trip.new(Arcade { shop_column: 20 }, [:one_dollar, :one_dollar, :quarter])
+  replace_trip(edit @game, Trip.new(Arcade { shop_column: 20 }, [
+    :one_dollar,
+    :one_dollar,
+    :quarter,
+  ]))
   @wait(15)
 }
 
@@ -231,7 +238,7 @@ test "the shop sells only what the money at the counter covers" {
 
 test "ten dollars buys any one item at the price that's shown, and the kite takes it all" {
   var player = setting_off()
-  player.game.trip = Trip.new(Arcade { shop_column: 20 }, weeks.pocket_money)
+  replace_trip(edit player.game, Trip.new(Arcade { shop_column: 20 }, weeks.pocket_money))
   player.wait(15)
   item = each(Item.all)
   player.press("s".repeat(Int(item)) + "\r")
@@ -244,7 +251,7 @@ test "ten dollars buys any one item at the price that's shown, and the kite take
 
 test "money that's still loose at the counter can't be spent" {
   var player = setting_off()
-  player.game.trip = Trip.new(Arcade { shop_column: 22 }, [:five_dollars])
+  replace_trip(edit player.game, Trip.new(Arcade { shop_column: 22 }, [:five_dollars]))
   player.press("  ")
   player.wait(20)
   expect player.game.trip.purse.loose.size == 1
@@ -289,7 +296,7 @@ fn Player.play_until(edit self, interruption: Interruption) {
       expect @game.phase is :paused
     }
     :shut_in => {
-      while @game.trip.ending() is none { @game.trip.tick() }
+      while @game.trip.ending() is none { tick_trip(edit @game) }
       @wait(1)
       expect @game.phase is :shut_in
     }
@@ -460,7 +467,7 @@ test "the weeks follow each other, and end at home with what was bought" {
 
 test "a catch is shown beside the child for a moment" {
   var player = setting_off()
-  player.game.trip = Trip.new(Arcade { shop_column: 200 }, [:quarter])
+  replace_trip(edit player.game, Trip.new(Arcade { shop_column: 200 }, [:quarter]))
   player.press(" ")
   while player.game.trip.purse.pockets.is_empty() { player.wait(1) }
   expect player.screen().contains("+$0.25")
@@ -472,7 +479,7 @@ test "catches in quick succession are shown as one sum, and slower ones aren't" 
   // From a standing start the first coin falls short, so the catches are 29 ticks apart.
   (run_up, shown) = each((1, "+$0.50"), (0, "+$0.25"))
   var player = setting_off()
-  player.game.trip = Trip.new(Arcade { shop_column: 200 }, [:quarter, :quarter])
+  replace_trip(edit player.game, Trip.new(Arcade { shop_column: 200 }, [:quarter, :quarter]))
   player.wait(run_up)
   player.press(" ")
   while player.game.trip.purse.pockets.size < 2 { player.wait(1) }
@@ -562,7 +569,7 @@ test "every week can be drawn from its first column to its last" {
   week = each(Week.all)
   game.start_week(week)
   while game.trip.shutter_column() < week.arcade().end_column() {
-    for _ in 0..20 { game.trip.tick() }
+    for _ in 0..20 { tick_trip(edit game) }
     expect screens.draw(game).text().contains("=  $10.00")
   }
 }
