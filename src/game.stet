@@ -1,5 +1,7 @@
 // The whole game: which week it is, and which part of it the player is in.
+import ./accounts { Haul }
 import ./child { Stride }
+import ./money
 import ./shop { Basket, Item }
 import ./trip { Trip }
 import ./weeks { Week }
@@ -8,9 +10,6 @@ pub type Phase = title | ready | playing | paused | shut_in | shopping(Basket) |
 
 // What the player is asked before any play is thrown away.
 pub type Question = quit | restart
-
-// What the child took home from one week.
-pub data Haul { week: Week, basket: Basket }
 
 // Money that was just caught, and the tick of the trip when the last of it was.
 pub data Catch { cents: Int, tick: Size }
@@ -30,6 +29,18 @@ pub type Game {
   // Play never goes on behind a question.
   claim @question is none or @phase is not :playing
 
+  // The $10 of each week that's over has been spent, lost on the way or kept as change.
+  claim 1000 * @hauls.size == accounts.spent(@hauls) + accounts.lost(@hauls) + accounts.left(@hauls)
+
+  // The week that's under way has that change, and $10 more.
+  claim @phase is :home or @trip.purse.starting_cents == accounts.left(@hauls) + 1000
+  claim if @phase is :shopping(basket) {
+    basket.budget == @trip.purse.pockets.sum(kind => kind.cents)
+  }
+
+  // A game that's started from the title has nothing to build on.
+  claim if @phase is :title { @hauls.is_empty() }
+
   // Only a tick leads into the shop, and nothing changes the budget there.
   claim every pub method except [tick] {
     if @phase is :shopping(basket) {
@@ -44,16 +55,20 @@ pub type Game {
 
   claim every pub method except [leave_shop] { @hauls == old @hauls }
 
-pub fn Game.new() -> Game { Game { week: :first, trip: new_trip(:first) } }
+pub fn Game.new() -> Game { Game { week: :first, trip: new_trip(:first, []) } }
 
-fn new_trip(week: Week) -> Trip { Trip.new(week.arcade(), weeks.pocket_money) }
+// A week's start depends only on the weeks before it, so a restart brings back the same one.
+fn new_trip(week: Week, hauls: [Haul]) -> Trip {
+  Trip.new(week.arcade(), money.make_change(accounts.left(hauls)) + weeks.pocket_money)
+}
 
 pub fn Game.start_week(edit self, week: Week) {
-  // Every week starts with ten dollars, all of it in the pockets.
-  claim @trip.purse.starting_cents == 1000 and @trip.purse.pockets.sum(kind => kind.cents) == 1000
+  // Every week starts with the change and ten dollars, all of it in the pockets.
+  claim @trip.purse.starting_cents == accounts.left(@hauls) + 1000
+  claim @trip.purse.pockets.sum(kind => kind.cents) == accounts.left(@hauls) + 1000
   claim @week == week and @hauls == old @hauls
 
-  (@week, @trip, @phase, @selected) = (week, new_trip(week), :ready, :gumball)
+  (@week, @trip, @phase, @selected) = (week, new_trip(week, @hauls), :ready, :gumball)
   (@question, @recent_catch) = (none, none)
 }
 
@@ -141,12 +156,16 @@ pub fn Game.toggle_selected(edit self) {
 pub fn Game.leave_shop(edit self) {
   // What goes home is just what was in the basket.
   claim if (old @phase) is :shopping(paid) {
-    @hauls == old @hauls + [Haul { week: old @week, basket: paid }] and @phase is not :shopping(_)
+    haul = Haul { week: old @week, starting_cents: old @trip.purse.starting_cents, basket: paid }
+    @hauls == old @hauls + [haul] and @phase is not :shopping(_)
   } else {
     @hauls == old @hauls
   }
 
   :shopping(basket) = @phase else return
-  @hauls.push(Haul { week: @week, basket })
-  if @week.next() is some(week) { @start_week(week) } else { @phase = :home }
+  @hauls.push(Haul { week: @week, starting_cents: @trip.purse.starting_cents, basket })
+
+  // The week is over, and the game stays at home unless there's another.
+  @phase = :home
+  if @week.next() is some(week) { @start_week(week) }
 }

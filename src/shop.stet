@@ -8,7 +8,7 @@ pub table Item | title: Str      | cents: Int | blurb: Str {
   yo_yo        | "Yo-yo"         | 350        | "Goes down, comes up. You can relate."
   squirt_gun   | "Squirt gun"    | 525        | "Mind which way the water falls."
   robot        | "Tin robot"     | 750        | "Has magnetic feet, and no pockets."
-  kite         | "Dragon kite"   | 1000       | "Costs every cent you left home with."
+  kite         | "Dragon kite"   | 1000       | "Costs a whole week's pocket money."
 }
 
 pub type Basket { pub readonly budget: Size, pub readonly items: List<Item> = [] }

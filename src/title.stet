@@ -1,6 +1,6 @@
 // Draws the screens before the first week and after the last.
 import extra/tui { Frame }
-import ./game { Haul }
+import ./accounts { Haul }
 import ./money { Kind, dollars }
 import ./paint { bold, ink }
 

@@ -1,5 +1,6 @@
 import ./arcade as layout
 import ./child as child_rules
+import ./money
 import ./space { Body }
 import ./switches { Switch }
 
@@ -7,6 +8,15 @@ const empty = Arcade { shop_column: 200 }
 
 fn Trip.wait(edit self, ticks: Int) {
   for _ in 0..ticks { @tick() }
+}
+
+// Returns a trip that's a few steps from the counter, with all but `cents` of its money lost.
+pub fn near_counter(starting_cents: Int, cents: Int) -> Trip {
+  dropped = money.make_change(starting_cents - cents)
+  var trip = Trip.new(Arcade { shop_column: 20 }, money.make_change(cents) + dropped)
+  for _ in dropped { trip.purse.spill(_ => Body { x: 0, y: 0 }) }
+  trip.purse.lose_behind(0)
+  trip
 }
 
 test "the child falls to the ceiling, and back to the floor" {

@@ -5,7 +5,7 @@ import ./money
 import ./shop { Item }
 import ./space { Side }
 import ./switches { Switch }
-import ./trip { Trip }
+import ./trip { Trip, near_counter }
 
 // A Session runs the view with no terminal.
 type Player {
@@ -216,13 +216,9 @@ test "a child whom the shutter catches starts the week again" {
   expect player.game.trip == Game.new().trip and player.game.phase is :ready
 }
 
-// Walks straight to the counter with $2.25.
-fn Player.go_to_counter(edit self) {
-  replace_trip(edit @game, Trip.new(Arcade { shop_column: 20 }, [
-    :one_dollar,
-    :one_dollar,
-    :quarter,
-  ]))
+// Walks straight to the counter with this much of the week's money.
+fn Player.go_to_counter(edit self, cents: Int = 225) {
+  replace_trip(edit @game, near_counter(@game.trip.purse.starting_cents, cents))
   @wait(15)
 }
 
@@ -377,7 +373,7 @@ test "in the shop, R and N keep the basket without paying, and R and Y restart t
   player.press(each("rn", "r\rs\rn"))
   expect player.game == in_shop and player.screen().contains(">  [x] Comic")
   player.press("ry")
-  expect player.game == at_start and player.screen().contains("Pockets $10.00")
+  expect player.game == at_start and player.screen().contains("Pockets $12.20")
   expect player.game.hauls.map(haul => haul.basket.items) == [[:gumball]]
 }
 
@@ -454,7 +450,8 @@ test "the shop's list goes around its ends, and Enter puts an item back" {
 test "the weeks follow each other, and end at home with what was bought" {
   var player = setting_off()
   for week in Week.all {
-    expect player.game.week == week and player.game.trip.purse.tally().in_pockets == 1000
+    expect player.game.week == week
+    expect player.game.trip.purse.tally().in_pockets == if week is :first { 1000 } else { 1225 }
     player.go_to_counter()
     player.press(if week is :fourth { "\rs\rn" } else { "n\r" })
   }
@@ -463,6 +460,59 @@ test "the weeks follow each other, and end at home with what was bought" {
   expect player.screen().contains("Gumball, Jawbreaker")
   player.press("\r")
   expect player.game == Game.new()
+}
+
+// Sets off, brings this much to the counter, and pays for these items.
+fn Player.finish_week(edit self, cents: Int, items: [Item]) {
+  @press("\r")
+  @go_to_counter(cents)
+  for item in items { @choose(item) }
+  @press("n")
+}
+
+fn Player.choose(edit self, item: Item) {
+  while @game.selected != item { @press("s") }
+  @press("\r")
+}
+
+fn after_buying_yo_yo_and_gumball() -> Player {
+  var player = Player {}
+  player.press("\r")
+  player.finish_week(900, [:yo_yo, :gumball])
+  player
+}
+
+test "change goes under the usual $10, and counts in the week's starting sum" {
+  var player = after_buying_yo_yo_and_gumball()
+  expect player.screen().contains("Pockets $15.45") and player.screen().contains("=  $15.45")
+
+  var spilling = copy player.game.trip
+  for _ in 0..21 { spilling.flip() }
+  expect spilling.purse.pockets.is_empty()
+  expect spilling.purse.loose.map(piece => piece.kind)
+    == weeks.pocket_money.reversed() + [:dime, :dime, :quarter, :five_dollars]
+
+  player.press("\r")
+  player.go_to_counter(1200)
+  expect player.screen().contains("You put $12.00 of your $15.45 on the counter.")
+}
+
+test "change of $29.90 makes 30 pieces, and Next out accounts for them all" {
+  var player = Player {}
+  player.press("\r")
+  player.finish_week(1000, [])
+  player.finish_week(2000, [])
+  player.finish_week(2990, [])
+  expect player.screen().contains("Week 4") and player.screen().contains("=  $39.90")
+  expect player.game.trip.purse.pockets
+    == List.filled(5, money.Kind.five_dollars)
+      + List.filled(4, money.Kind.one_dollar)
+      + [:half_dollar, :quarter, :dime, :nickel]
+      + weeks.pocket_money
+
+  // These are the usual 17.
+  expect player.screen().lines()[18].trim()
+    == "Next out © 25¢ 6g   @ 50¢ 11g  $ $1 1g    o $ © • $ o © • o @ © o • @ +13 more"
 }
 
 test "a catch is shown beside the child for a moment" {

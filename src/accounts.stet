@@ -1,0 +1,16 @@
+// What the weeks that are over add up to.
+import ./shop { Basket }
+import ./weeks { Week }
+
+// What the child took home from one week. The basket's budget is what reached the counter.
+pub data Haul { week: Week, starting_cents: Int, basket: Basket }
+
+pub fn spent(hauls: [Haul]) -> Int { hauls.sum(haul => haul.basket.items.sum(item => item.cents)) }
+
+// The money that never reached a counter.
+pub fn lost(hauls: [Haul]) -> Int { hauls.sum(haul => haul.starting_cents - haul.basket.budget) }
+
+// The change from the latest shop.
+pub fn left(hauls: [Haul]) -> Int {
+  if hauls.last() is some(haul) { haul.basket.change() } else { 0 }
+}
