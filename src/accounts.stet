@@ -1,5 +1,5 @@
 // What the weeks that are over add up to.
-import ./shop { Basket }
+import ./shop { Basket, Item }
 import ./weeks { Week }
 
 // What the child took home from one week. The basket's budget is what reached the counter.
@@ -14,3 +14,5 @@ pub fn lost(hauls: [Haul]) -> Int { hauls.sum(haul => haul.starting_cents - haul
 pub fn left(hauls: [Haul]) -> Int {
   if hauls.last() is some(haul) { haul.basket.change() } else { 0 }
 }
+
+pub fn owned(hauls: [Haul]) -> List<Item> { hauls.flat_map(haul => haul.basket.items) }

@@ -26,7 +26,10 @@ pub fn draw(edit frame: Frame, basket: Basket, selected: Item, starting_cents: I
 }
 
 fn draw_item(edit frame: Frame, row: Int, basket: Basket, item: Item, is_selected: Bool) {
-  (mark, color) = if basket.items.has(item) {
+  is_owned = basket.owned.has(item)
+  (mark, color) = if is_owned {
+    (" * ", paint.cyan)
+  } else if basket.items.has(item) {
     ("[x]", paint.green)
   } else if basket.can_afford(item) {
     ("[ ]", paint.white)
@@ -35,7 +38,8 @@ fn draw_item(edit frame: Frame, row: Int, basket: Basket, item: Item, is_selecte
   }
 
   if is_selected { frame.put(10, row, ">", bold(paint.gold)) }
-  line = " {mark} {item.title.pad_end(16)}{dollars(item.cents).pad_start(7)} "
+  price: Text = if is_owned { "owned" } else { dollars(item.cents) }
+  line = " {mark} {item.title.pad_end(16)}{price.pad_start(7)} "
   frame.put(12, row, line, if is_selected { bold(color, on: paint.shadow) } else { ink(color) })
 }
 

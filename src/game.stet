@@ -38,6 +38,10 @@ pub type Game {
     basket.budget == @trip.purse.pockets.sum(kind => kind.cents)
   }
 
+  // Each item can be bought once a game.
+  claim every item: Item { accounts.owned(@hauls).count(held => held == item) <= 1 }
+  claim if @phase is :shopping(basket) { basket.owned == accounts.owned(@hauls) }
+
   // A game that's started from the title has nothing to build on.
   claim if @phase is :title { @hauls.is_empty() }
 
@@ -119,7 +123,7 @@ pub fn Game.tick(edit self) {
   @note_catch(@trip.purse.tally().in_pockets - had)
   ending = @trip.ending() else return
   @phase = match ending {
-    :at_counter => :shopping(Basket.new(@trip.purse.tally().in_pockets))
+    :at_counter => :shopping(Basket.new(@trip.purse.tally().in_pockets, accounts.owned(@hauls)))
     :shut_in => :shut_in
   }
 }
@@ -139,13 +143,15 @@ pub fn Game.browse(edit self, steps: Int) {
 }
 
 pub fn Game.toggle_selected(edit self) {
-  // The item that's selected is put back, or taken if the money covers it, and no other moves.
+  // The item that's selected is put back, or taken if it isn't owned and the money covers it, and
+  // no other moves.
   claim if (old @phase) is :shopping(before) {
     @phase is :shopping(after) and every item: Item {
       is_held = before.items.has(item)
+      is_owned = accounts.owned(@hauls).has(item)
       is_covered = before.items.sum(held => held.cents) + item.cents <= before.budget
       after.items.has(item)
-        == if item == old @selected { not is_held and is_covered } else { is_held }
+        == if item == old @selected { not is_held and not is_owned and is_covered } else { is_held }
     }
   }
 

@@ -11,17 +11,23 @@ pub table Item | title: Str      | cents: Int | blurb: Str {
   kite         | "Dragon kite"   | 1000       | "Costs a whole week's pocket money."
 }
 
-pub type Basket { pub readonly budget: Size, pub readonly items: List<Item> = [] }
+pub type Basket {
+  pub readonly budget: Size,
+  // What was bought in earlier weeks.
+  pub readonly owned: List<Item>,
+  pub readonly items: List<Item> = [],
+}
   // Nobody buys more than they can pay for.
   claim @items.sum(item => item.cents) <= @budget
 
   // The shop has one of each item.
   claim every item: Item { @items.count(held => held == item) <= 1 }
+  claim every item in @items { not @owned.has(item) }
 
-pub fn Basket.new(budget: Size) -> Basket {
-  claim result.budget == budget and result.items.is_empty()
+pub fn Basket.new(budget: Size, take owned: List<Item> = []) -> Basket {
+  claim result.budget == budget and result.owned == old owned and result.items.is_empty()
 
-  Basket { budget }
+  Basket { budget, owned }
 }
 
 pub fn Basket.change(self) -> Int {
@@ -33,11 +39,13 @@ pub fn Basket.change(self) -> Int {
 
 pub fn Basket.can_afford(self, item: Item) -> Bool { item.cents <= @change() }
 
-// Puts the item back if it's in the basket, and otherwise adds it if the money covers it.
+// Puts the item back if it's in the basket, and otherwise adds it if it isn't owned and the money
+// covers it.
 pub fn Basket.toggle(edit self, item: Item) {
-  claim @budget == old @budget
+  claim @budget == old @budget and @owned == old @owned
   claim if not (old @items).has(item) {
-    @items.has(item) == ((old @items).sum(held => held.cents) + item.cents <= @budget)
+    @items.has(item)
+      == (not @owned.has(item) and (old @items).sum(held => held.cents) + item.cents <= @budget)
   }
 
   // An item can always be put back, and that frees its whole price.
@@ -53,7 +61,7 @@ pub fn Basket.toggle(edit self, item: Item) {
 
   if @items.find(item) is some(at) {
     _ = @items.remove(at)
-  } else if @can_afford(item) {
+  } else if not @owned.has(item) and @can_afford(item) {
     @items.push(item)
   }
 }

@@ -265,7 +265,7 @@ test "a digit on the title screen starts at that week" {
   expect player.game.trip.arcade == Week.all[digit - 1].arcade()
 }
 
-// Plays from the title screen until `week` is ready to start, buying a gumball in each shop.
+// Plays from the title screen until `week` is ready to start, buying a gumball in the first shop.
 fn ready_for(week: Week) -> Player {
   var player = Player {}
   player.press("\r")
@@ -495,6 +495,19 @@ test "change goes under the usual $10, and counts in the week's starting sum" {
   player.press("\r")
   player.go_to_counter(1200)
   expect player.screen().contains("You put $12.00 of your $15.45 on the counter.")
+}
+
+test "a later shop shows what was bought as owned, and Enter does nothing to it" {
+  var player = after_buying_yo_yo_and_gumball()
+  if each(false, true) { player.finish_week(1545, []) }
+  player.press("\r")
+  player.go_to_counter(1200)
+  for item in [Item.yo_yo, :gumball, :comic] { player.choose(item) }
+  screen = player.screen()
+  expect screen.contains("*  Yo-yo             owned")
+    and screen.contains("*  Gumball           owned")
+  expect screen.count("owned") == 2 and screen.contains("[x] Comic")
+  expect screen.contains("$10.00 left to spend")
 }
 
 test "change of $29.90 makes 30 pieces, and Next out accounts for them all" {
