@@ -23,8 +23,15 @@ pub fn launch(kind: Kind, child: Body) -> Body {
   }
 }
 
-// Returns where a piece is after the tick with this number.
-pub fn step(piece: Loose, gravity: Side, layout: Arcade, tick: Size) -> Body {
+// Returns where a piece is after the tick with this number. The yo-yo pulls whatever is to the left
+// of the column `reeled_to`.
+pub fn step(
+  piece: Loose,
+  gravity: Side,
+  layout: Arcade,
+  tick: Size,
+  reeled_to: Int? = none,
+) -> Body {
   proved require piece.body.is_within_speed_limit()
   claim result.is_within_speed_limit()
   claim if walls.has_room(layout, piece.body) { walls.is_clear_step(layout, piece.body, result) }
@@ -32,8 +39,18 @@ pub fn step(piece: Loose, gravity: Side, layout: Arcade, tick: Size) -> Body {
     result.is_grounded == walls.is_resting(layout, result, gravity)
   }
 
+  // A piece that's reeled in goes forward one column, unless there's a wall there.
+  claim if reeled_to is some(goal) and piece.body.width == 1 and piece.body.height == 1 {
+    (column, row) = (piece.body.x.floor_div(space.cell), piece.body.y.floor_div(space.cell))
+    if column < goal {
+      result.x
+        == piece.body.x + if walls.is_solid(layout, column + 1, row) { 0 } else { space.cell }
+    }
+  }
+
   var body = piece.body
-  body.x_speed = x_speed(piece, layout, tick)
+  is_reeled = reeled_to is some(column) and body.column() < column
+  body.x_speed = if is_reeled { space.cell } else { x_speed(piece, layout, tick) }
   body.pull(gravity, piece.kind.pull, piece.kind.top_speed)
   body.move(gravity, area => layout.blocks(area))
   body

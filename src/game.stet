@@ -3,6 +3,7 @@ import ./accounts { Haul }
 import ./child { Stride }
 import ./money
 import ./shop { Basket, Item }
+import ./toys { Timer, Toy }
 import ./trip { Trip }
 import ./weeks { Week }
 
@@ -42,6 +43,9 @@ pub type Game {
   claim every item: Item { accounts.owned(@hauls).count(held => held == item) <= 1 }
   claim if @phase is :shopping(basket) { basket.owned == accounts.owned(@hauls) }
 
+  // A trip has just the toys that were paid for in earlier weeks.
+  claim @phase is :home or @trip.toys.owned == accounts.owned(@hauls)
+
   // A game that's started from the title has nothing to build on.
   claim if @phase is :title { @hauls.is_empty() }
 
@@ -63,13 +67,18 @@ pub fn Game.new() -> Game { Game { week: :first, trip: new_trip(:first, []) } }
 
 // A week's start depends only on the weeks before it, so a restart brings back the same one.
 fn new_trip(week: Week, hauls: [Haul]) -> Trip {
-  Trip.new(week.arcade(), money.make_change(accounts.left(hauls)) + weeks.pocket_money)
+  pockets = money.make_change(accounts.left(hauls)) + weeks.pocket_money
+  Trip.new(week.arcade(), pockets, accounts.owned(hauls))
 }
 
 pub fn Game.start_week(edit self, week: Week) {
   // Every week starts with the change and ten dollars, all of it in the pockets.
   claim @trip.purse.starting_cents == accounts.left(@hauls) + 1000
   claim @trip.purse.pockets.sum(kind => kind.cents) == accounts.left(@hauls) + 1000
+
+  // The toys have all their uses.
+  claim @trip.toys.yo_yo
+    == Timer { uses_left: if accounts.owned(@hauls).has(:yo_yo) { 3 } else { 0 } }
   claim @week == week and @hauls == old @hauls
 
   (@week, @trip, @phase, @selected) = (week, new_trip(week, @hauls), :ready, :gumball)
@@ -89,6 +98,12 @@ pub fn Game.pause(edit self) {
 pub fn Game.flip(edit self) { @trip.flip() }
 
 pub fn Game.steer(edit self, stride: Stride) { @trip.steer(stride) }
+
+pub fn Game.use_toy(edit self, toy: Toy) {
+  proved require @phase is :playing
+
+  @trip.use_toy(toy)
+}
 
 pub fn Game.ask(edit self, question: Question) {
   @pause()

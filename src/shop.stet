@@ -5,7 +5,7 @@ pub table Item | title: Str      | cents: Int | blurb: Str {
   jawbreaker   | "Jawbreaker"    | 40         | "Should last until next week."
   stickers     | "Star stickers" | 95         | "For the ceiling, which you can reach."
   comic        | "Comic"         | 200        | "Just as good upside down."
-  yo_yo        | "Yo-yo"         | 350        | "Goes down, comes up. You can relate."
+  yo_yo        | "Yo-yo"         | 350        | "Key 1, three times a trip: pulls in the money behind you for two seconds."
   squirt_gun   | "Squirt gun"    | 525        | "Mind which way the water falls."
   robot        | "Tin robot"     | 750        | "Has magnetic feet, and no pockets."
   kite         | "Dragon kite"   | 1000       | "Costs a whole week's pocket money."

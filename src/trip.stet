@@ -4,8 +4,10 @@ import ./child { Child, Stride }
 import ./flight
 import ./money { Kind, Loose }
 import ./purse { Purse }
+import ./shop { Item }
 import ./space { Side }
 import ./switches
+import ./toys { Toy, Toybox }
 import ./walls
 
 const start_column = 30
@@ -27,6 +29,7 @@ pub type Trip {
   pub readonly arcade: Arcade,
   pub readonly child: Child,
   pub readonly purse: Purse,
+  pub readonly toys: Toybox,
   pub readonly gravity: Side = :floor,
   shutter_x: Int = 0,
   pub readonly ticks: Size = 0,
@@ -65,6 +68,10 @@ pub type Trip {
     @arcade.obstacles == old @arcade.obstacles and @arcade.shop_column == old @arcade.shop_column
   }
 
+  // Nothing but its key and the clock changes a toy, and none is gained along the way.
+  claim every pub method except [use_toy, tick] { @toys == old @toys }
+  claim every pub method { @toys.owned == old @toys.owned }
+
   // Only a flip reverses gravity, or turns the child upside down.
   claim every pub method except [flip] {
     @gravity == old @gravity and @child.somersault_left <= old @child.somersault_left
@@ -81,7 +88,11 @@ pub type Trip {
   }
 
 // The last of `pockets` is the first to spill.
-pub fn Trip.new(take arcade: Arcade, take pockets: List<Kind>) -> Trip {
+pub fn Trip.new(
+  take arcade: Arcade,
+  take pockets: List<Kind>,
+  take owned: List<Item> = [],
+) -> Trip {
   proved require walls.is_clear(
     arcade,
     start_column,
@@ -91,7 +102,12 @@ pub fn Trip.new(take arcade: Arcade, take pockets: List<Kind>) -> Trip {
   )
   proved require every switch in arcade.switches { start_column + child.size <= switch.gate_column }
 
-  Trip { arcade, child: Child.new(start_column), purse: Purse.new(pockets) }
+  Trip {
+    arcade,
+    child: Child.new(start_column),
+    purse: Purse.new(pockets),
+    toys: Toybox.new(owned),
+  }
 }
 
 // The shutter has closed this column and everything to its left.
@@ -134,10 +150,31 @@ pub fn Trip.steer(edit self, stride: Stride) {
   @child.steer(stride)
 }
 
-// The loose pieces as the next tick moves them, before any is caught or lost.
-spec fn flown(trip: Trip) -> List<Loose> {
+pub fn Trip.use_toy(edit self, toy: Toy) {
+  claim @child == old @child and @purse == old @purse
+
+  // A use of the yo-yo lasts two seconds.
+  claim if toy is :yo_yo and @child.somersault_left == 0 {
+    toys.is_started(old @toys.yo_yo, @toys.yo_yo, 40)
+  } else {
+    @toys.yo_yo == old @toys.yo_yo
+  }
+
+  if not @child.is_upright() { return }
+  match toy {
+    :yo_yo => @toys.throw_yo_yo()
+  }
+}
+
+// The loose pieces as the next tick moves them, before any is caught or lost. `moved` is the child
+// after that tick.
+spec fn flown(trip: Trip, moved: Child) -> List<Loose> {
+  reeled_to: Int? = if trip.toys.yo_yo.ticks_left > 0 { moved.body.column() } else { none }
   trip.purse.loose.map(piece => {
-    Loose { ..piece, body: flight.step(piece, trip.gravity, trip.arcade, trip.ticks + 1) }
+    Loose {
+      ..piece,
+      body: flight.step(piece, trip.gravity, trip.arcade, trip.ticks + 1, reeled_to),
+    }
   })
 }
 
@@ -166,11 +203,13 @@ pub fn Trip.tick(edit self) {
   claim if @child.is_upright() {
     @purse.pockets
       == old @purse.pockets
-        + flown(old self).filter(piece => piece.body.meets(@child.reach())).map(piece => piece.kind)
+        + flown(old self, @child)
+          .filter(piece => piece.body.meets(@child.reach()))
+          .map(piece => piece.kind)
   }
 
   // Every other piece stays loose, where its own flight took it, until the shutter reaches it.
-  claim flown(old self)
+  claim flown(old self, @child)
     .filter(piece => not (@child.is_upright() and piece.body.meets(@child.reach())))
     .filter(piece => piece.body.column() > @shutter_column())
     .is_prefix_of(@purse.loose)
@@ -193,12 +232,17 @@ pub fn Trip.tick(edit self) {
     switches.obeys_weight((old @arcade.switches)[at], @arcade.switches[at], @purse.loose, @gravity)
   }
 
+  // A toy's clock runs with the trip's.
+  claim toys.is_tick_later(old @toys.yo_yo, @toys.yo_yo)
+
   @ticks += 1
   @child.tick(@gravity, @arcade)
   @shutter_x = max(@shutter_x + shutter_speed, @child.body.x - longest_lead)
-  @purse.move_loose(piece => flight.step(piece, @gravity, @arcade, @ticks))
-  prove every at, piece in @purse.loose { piece == flown(old self)[at] }
-  prove @purse.loose == flown(old self)
+  reeled_to: Int? = if @toys.yo_yo.is_running() { @child.body.column() } else { none }
+  @toys.tick()
+  @purse.move_loose(piece => flight.step(piece, @gravity, @arcade, @ticks, reeled_to))
+  prove every at, piece in @purse.loose { piece == flown(old self, @child)[at] }
+  prove @purse.loose == flown(old self, @child)
   prove every at, piece in @purse.loose {
     walls.is_clear_step(@arcade, (old @purse.loose)[at].body, piece.body)
   }
@@ -216,8 +260,8 @@ pub fn Trip.tick(edit self) {
   }
 
   // What's loose now is what wasn't caught, and then any piece that has just spilled.
-  spec uncaught =
-    flown(old self).filter(piece => not (@child.is_upright() and piece.body.meets(@child.reach())))
+  spec uncaught = flown(old self, @child)
+    .filter(piece => not (@child.is_upright() and piece.body.meets(@child.reach())))
   prove uncaught
       .filter(piece => piece.body.column() > @shutter_column())
       .is_prefix_of(@purse.loose.filter(piece => piece.body.column() > @shutter_column())) by {

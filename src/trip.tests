@@ -19,6 +19,21 @@ pub fn near_counter(starting_cents: Int, cents: Int) -> Trip {
   trip
 }
 
+// Returns a trip whose child owns everything and stands on the floor in columns 147 to 149, with
+// the shutter `lead` columns behind.
+pub fn midway(take place: Arcade, take pockets: List<Kind> = [], lead: Int = 36) -> Trip {
+  var trip = Trip.new(place, pockets, Item.all)
+  trip.child = Child.new(147)
+  trip.shutter_x = trip.child.body.x - lead * space.cell
+  trip
+}
+
+// Lays the last piece that was pocketed on the floor or the ceiling.
+pub fn lay_down(edit trip: Trip, column: Int, side: Side = :floor) {
+  (x, y) = (space.middle_of(column), space.middle_of(side.nearest_row))
+  trip.purse.spill(_ => Body { x, y, is_grounded: side == trip.gravity })
+}
+
 test "the child falls to the ceiling, and back to the floor" {
   var trip = Trip.new(empty, [])
   trip.flip()

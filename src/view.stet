@@ -3,6 +3,7 @@ import extra/term_ui as ui
 import ./game { Game, Question }
 import ./paint
 import ./screens
+import ./toys { Toy }
 import ./weeks { Week }
 
 const tick_time = 50ms
@@ -83,11 +84,17 @@ fn choose_week(edit game: Game) {
 }
 
 fn play(edit game: Game) {
+  proved require game.phase is :playing
+
   if pressed(' ') { game.flip() }
   if pressed_up() and game.trip.gravity is :floor { game.flip() }
   if pressed_down() and game.trip.gravity is :ceiling { game.flip() }
   if ui.is_pressed(:left) or pressed('a') { game.steer(:back) }
   if ui.is_pressed(:right) or pressed('d') { game.steer(:swoop) }
+  for toy in Toy.all {
+    if pressed(toy.key) { game.use_toy(toy) }
+  }
+
   if ui.every("tick", tick_time) { game.tick() }
   if pressed_pause() { game.pause() }
 }

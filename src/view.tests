@@ -510,6 +510,20 @@ test "a later shop shows what was bought as owned, and Enter does nothing to it"
   expect screen.contains("$10.00 left to spend")
 }
 
+test "R and Y in the shop bring back the week's pockets, toys and uses" {
+  var player = after_buying_yo_yo_and_gumball()
+  at_start = player.game
+  player.press("\r1")
+  expect player.game.trip.toys.yo_yo.uses_left == 2
+  player.go_to_counter(1200)
+  player.choose(:robot)
+  expect player.screen().contains("[x] Tin robot")
+  player.press("ry")
+  expect player.game == at_start and player.game.trip.purse.pockets.size == 21
+  expect player.game.trip.toys.yo_yo.uses_left == 3
+  expect player.game.trip.toys.owned == [:yo_yo, :gumball]
+}
+
 test "change of $29.90 makes 30 pieces, and Next out accounts for them all" {
   var player = Player {}
   player.press("\r")

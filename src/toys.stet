@@ -1,0 +1,48 @@
+// The toys that the child has on a trip, and how much use is left in them.
+import ./shop { Item }
+
+pub table Toy | item: Item | key: Char {
+  yo_yo       | :yo_yo     | '1'
+}
+
+const yo_yo_uses = 3
+const yo_yo_ticks = 40
+
+// The state of a toy that works for a while, a few times a trip.
+pub data Timer { uses_left: Size, ticks_left: Size = 0 }
+
+pub fn Timer.is_running(self) -> Bool { @ticks_left > 0 }
+
+fn Timer.start(edit self, ticks: Size) {
+  if @uses_left > 0 and not @is_running() { (@uses_left, @ticks_left) = (@uses_left - 1, ticks) }
+}
+
+fn Timer.tick(edit self) {
+  if @is_running() { @ticks_left -= 1 }
+}
+
+// Whether `after` is `before`, with one use spent on this many ticks if it had one and was idle.
+pub spec fn is_started(before: Timer, after: Timer, ticks: Int) -> Bool {
+  if before.uses_left == 0 or before.ticks_left > 0 { return after == before }
+  after.uses_left == before.uses_left - 1 and after.ticks_left == ticks
+}
+
+pub spec fn is_tick_later(before: Timer, after: Timer) -> Bool {
+  after.uses_left == before.uses_left and after.ticks_left == max(before.ticks_left - 1, 0)
+}
+
+pub type Toybox {
+  // All that the child has paid for, including the keepsakes.
+  pub readonly owned: List<Item>,
+  pub readonly yo_yo: Timer,
+}
+  // A toy that isn't owned is never at work, and has no uses.
+  claim @owned.has(:yo_yo) or @yo_yo == Timer { uses_left: 0 }
+
+pub fn Toybox.new(take owned: List<Item>) -> Toybox {
+  Toybox { yo_yo: Timer { uses_left: if owned.has(:yo_yo) { yo_yo_uses } else { 0 } }, owned }
+}
+
+pub fn Toybox.throw_yo_yo(edit self) { @yo_yo.start(yo_yo_ticks) }
+
+pub fn Toybox.tick(edit self) { @yo_yo.tick() }

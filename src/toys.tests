@@ -1,0 +1,105 @@
+import ./arcade { Arcade, cabinet, shelf }
+import ./money { Kind }
+import ./switches { Switch }
+import ./trip { Trip, lay_down, midway }
+import ./space
+
+const one_cabinet = Arcade { obstacles: [cabinet(150, 5)], shop_column: 300 }
+
+fn wait(edit trip: Trip, ticks: Int) {
+  for _ in 0..ticks { trip.tick() }
+}
+
+test "the yo-yo brings in a bill from 15 columns back in 14 ticks" {
+  var trip = midway(one_cabinet, [:five_dollars])
+  lay_down(edit trip, 147 - 15)
+  trip.use_toy(:yo_yo)
+  wait(edit trip, 13)
+  expect trip.purse.pockets.is_empty()
+  trip.tick()
+  expect trip.purse.pockets == [:five_dollars] and trip.toys.yo_yo.uses_left == 2
+}
+
+test "the yo-yo's key does nothing while it's at work, or in a somersault" {
+  var trip = midway(one_cabinet)
+  trip.use_toy(:yo_yo)
+  wait(edit trip, each(0, 20, 39, 50))
+  if not trip.toys.yo_yo.is_running() { trip.flip() }
+  before = trip
+  trip.use_toy(:yo_yo)
+  expect trip == before and trip.toys.yo_yo.uses_left == 2
+}
+
+test "the yo-yo works three times a trip, even with nothing behind" {
+  var trip = Trip.new(one_cabinet, [], [:yo_yo])
+  for (uses_left, works) in [(2, true), (1, true), (0, true), (0, false)] {
+    trip.use_toy(:yo_yo)
+    expect trip.toys.yo_yo.uses_left == uses_left and trip.toys.yo_yo.is_running() == works
+    wait(edit trip, 40)
+  }
+}
+
+test "a cabinet stops a bill that the yo-yo pulls" {
+  layout = Arcade { ..one_cabinet, obstacles: [cabinet(137, 5), cabinet(150, 5)] }
+  var trip = midway(layout, [:five_dollars])
+  lay_down(edit trip, 147 - 15)
+  trip.use_toy(:yo_yo)
+  wait(edit trip, 50)
+  expect trip.purse.loose.map(piece => piece.body.column()) == [136]
+}
+
+test "the yo-yo pulls from a belt or a plate, and leaves what's ahead of the child alone" {
+  // The belt ends in column 128, and the plate in 131.
+  var trip =
+    midway(Arcade { ..one_cabinet, switches: [Switch(120, :floor, 0)] }, [:dime, each(Kind.all)])
+  start = each(115, 129)
+  lay_down(edit trip, start)
+  lay_down(edit trip, 160)
+  trip.use_toy(:yo_yo)
+  for ticks in 1..=15 {
+    trip.tick()
+    expect trip.purse.loose.map(piece => piece.body.x)
+      == [space.middle_of(start + ticks), space.middle_of(160)]
+  }
+}
+
+test "a pulled piece falls as usual, and a flip doesn't stop the yo-yo" {
+  var trip = midway(one_cabinet, [each(Kind.all)])
+  lay_down(edit trip, 120, :ceiling)
+  var unpulled = copy trip
+  trip.use_toy(:yo_yo)
+  for ticks in 1..=20 {
+    if ticks == 8 {
+      trip.flip()
+      unpulled.flip()
+    }
+
+    trip.tick()
+    unpulled.tick()
+    body = trip.purse.loose[0].body
+    expect body.column() == 120 + ticks and body.y == unpulled.purse.loose[0].body.y
+  }
+}
+
+test "a piece that draws level with the child goes on from that speed by the usual rules" {
+  // On the ground a coin slows down, and a bill stops dead.
+  (kind, speed) = each((Kind.quarter, 95), (Kind.one_dollar, 0))
+  var trip =
+    midway(Arcade { ..one_cabinet, obstacles: [cabinet(150, 5), shelf(140, 1, 20)] }, [kind])
+  lay_down(edit trip, 142, :ceiling)
+  trip.use_toy(:yo_yo)
+  wait(edit trip, 5)
+  expect trip.purse.loose[0].body.column() == 147
+  trip.tick()
+  expect trip.purse.loose[0].body.x_speed == speed
+}
+
+test "the yo-yo pulls for 40 ticks, and then a coin rolls on" {
+  var trip = midway(Arcade { shop_column: 300 }, [:quarter])
+  lay_down(edit trip, 115)
+  trip.use_toy(:yo_yo)
+  wait(edit trip, 40)
+  expect trip.purse.loose[0].body.x == space.middle_of(155)
+  trip.tick()
+  expect trip.purse.loose[0].body.x == space.middle_of(155) + 95
+}
