@@ -6,7 +6,7 @@ pub table Item | title: Str      | cents: Int | blurb: Str {
   stickers     | "Star stickers" | 95         | "For the ceiling, which you can reach."
   comic        | "Comic"         | 200        | "Just as good upside down."
   yo_yo        | "Yo-yo"         | 350        | "Key 1, three times a trip: pulls in the money behind you for two seconds."
-  squirt_gun   | "Squirt gun"    | 525        | "Mind which way the water falls."
+  squirt_gun   | "Squirt gun"    | 525        | "Key 2, twice a trip: shorts out the shutter, which stops for four seconds."
   robot        | "Tin robot"     | 750        | "Has magnetic feet, and no pockets."
   kite         | "Dragon kite"   | 1000       | "Costs a whole week's pocket money."
 }

@@ -1,12 +1,15 @@
 // The toys that the child has on a trip, and how much use is left in them.
 import ./shop { Item }
 
-pub table Toy | item: Item | key: Char {
-  yo_yo       | :yo_yo     | '1'
+pub table Toy | item: Item  | key: Char {
+  yo_yo       | :yo_yo      | '1'
+  squirt_gun  | :squirt_gun | '2'
 }
 
 const yo_yo_uses = 3
 const yo_yo_ticks = 40
+const squirt_gun_uses = 2
+const squirt_gun_ticks = 80
 
 // The state of a toy that works for a while, a few times a trip.
 pub data Timer { uses_left: Size, ticks_left: Size = 0 }
@@ -35,14 +38,25 @@ pub type Toybox {
   // All that the child has paid for, including the keepsakes.
   pub readonly owned: List<Item>,
   pub readonly yo_yo: Timer,
+  pub readonly squirt_gun: Timer,
 }
   // A toy that isn't owned is never at work, and has no uses.
   claim @owned.has(:yo_yo) or @yo_yo == Timer { uses_left: 0 }
+  claim @owned.has(:squirt_gun) or @squirt_gun == Timer { uses_left: 0 }
 
 pub fn Toybox.new(take owned: List<Item>) -> Toybox {
-  Toybox { yo_yo: Timer { uses_left: if owned.has(:yo_yo) { yo_yo_uses } else { 0 } }, owned }
+  Toybox {
+    yo_yo: Timer { uses_left: if owned.has(:yo_yo) { yo_yo_uses } else { 0 } },
+    squirt_gun: Timer { uses_left: if owned.has(:squirt_gun) { squirt_gun_uses } else { 0 } },
+    owned,
+  }
 }
 
 pub fn Toybox.throw_yo_yo(edit self) { @yo_yo.start(yo_yo_ticks) }
 
-pub fn Toybox.tick(edit self) { @yo_yo.tick() }
+pub fn Toybox.squirt(edit self) { @squirt_gun.start(squirt_gun_ticks) }
+
+pub fn Toybox.tick(edit self) {
+  @yo_yo.tick()
+  @squirt_gun.tick()
+}

@@ -20,14 +20,24 @@ test "the yo-yo brings in a bill from 15 columns back in 14 ticks" {
   expect trip.purse.pockets == [:five_dollars] and trip.toys.yo_yo.uses_left == 2
 }
 
-test "the yo-yo's key does nothing while it's at work, or in a somersault" {
+test "a toy's key does nothing while that toy is at work" {
   var trip = midway(one_cabinet)
-  trip.use_toy(:yo_yo)
-  wait(edit trip, each(0, 20, 39, 50))
-  if not trip.toys.yo_yo.is_running() { trip.flip() }
+  toy = each(Toy.all)
+  trip.use_toy(toy)
+  wait(edit trip, each(0, 20, 39))
   before = trip
-  trip.use_toy(:yo_yo)
-  expect trip == before and trip.toys.yo_yo.uses_left == 2
+  trip.use_toy(toy)
+  expect trip == before and trip.toys.yo_yo.uses_left == if toy is :yo_yo { 2 } else { 3 }
+}
+
+test "a toy's key does nothing in a somersault" {
+  var trip = midway(one_cabinet)
+  trip.flip()
+  trip.flip()
+  wait(edit trip, each(0, 14))
+  before = trip
+  trip.use_toy(each(Toy.all))
+  expect trip == before
 }
 
 test "the yo-yo works three times a trip, even with nothing behind" {

@@ -160,9 +160,17 @@ pub fn Trip.use_toy(edit self, toy: Toy) {
     @toys.yo_yo == old @toys.yo_yo
   }
 
+  // A squirt lasts four.
+  claim if toy is :squirt_gun and @child.somersault_left == 0 {
+    toys.is_started(old @toys.squirt_gun, @toys.squirt_gun, 80)
+  } else {
+    @toys.squirt_gun == old @toys.squirt_gun
+  }
+
   if not @child.is_upright() { return }
   match toy {
     :yo_yo => @toys.throw_yo_yo()
+    :squirt_gun => @toys.squirt()
   }
 }
 
@@ -234,10 +242,19 @@ pub fn Trip.tick(edit self) {
 
   // A toy's clock runs with the trip's.
   claim toys.is_tick_later(old @toys.yo_yo, @toys.yo_yo)
+  claim toys.is_tick_later(old @toys.squirt_gun, @toys.squirt_gun)
+
+  // A shutter that's shorted out moves only when it's dragged, and any other always comes on.
+  claim if (old @toys.squirt_gun.ticks_left) > 0 {
+    @shutter_x == max(old @shutter_x, @child.body.x - 36 * space.cell)
+  } else {
+    @shutter_x > old @shutter_x
+  }
 
   @ticks += 1
   @child.tick(@gravity, @arcade)
-  @shutter_x = max(@shutter_x + shutter_speed, @child.body.x - longest_lead)
+  shutter_step = if @toys.squirt_gun.is_running() { 0 } else { shutter_speed }
+  @shutter_x = max(@shutter_x + shutter_step, @child.body.x - longest_lead)
   reeled_to: Int? = if @toys.yo_yo.is_running() { @child.body.column() } else { none }
   @toys.tick()
   @purse.move_loose(piece => flight.step(piece, @gravity, @arcade, @ticks, reeled_to))

@@ -298,3 +298,35 @@ test "money flies past the plate of an open gate" {
   trip.tick()
   expect trip.arcade.switches[0].is_open and trip.throw_over_plate().column() > 72
 }
+
+test "the squirt gun stops the shutter for 80 ticks, twice a trip" {
+  var trip = midway(Arcade { ..empty, obstacles: [layout.cabinet(150, 5)] }, lead: 20)
+  for still_ticks in [80, 80, 0] {
+    start = trip.shutter_x
+    trip.use_toy(:squirt_gun)
+    trip.wait(still_ticks)
+    expect trip.shutter_x == start
+    trip.tick()
+    expect trip.shutter_x == start + 28
+  }
+}
+
+test "a shutter that's shorted out keeps up with a child who walks on" {
+  var trip = midway(empty)
+  trip.use_toy(:squirt_gun)
+  for _ in 0..80 {
+    trip.tick()
+    expect trip.lead() == 36
+  }
+}
+
+test "a shutter that's shorted out still takes the money and the child that touch it" {
+  var trip = midway(empty, [:one_dollar], lead: 2)
+  trip.use_toy(:squirt_gun)
+  trip.steer(:back)
+  trip.tick()
+  trip.flip()
+  trip.wait(3)
+  expect trip.toys.squirt_gun.is_running() and trip.shutter_column() == 145
+  expect trip.purse.lost == [:one_dollar] and trip.ending() == :shut_in
+}

@@ -1,11 +1,11 @@
 import extra/tui { Event }
-import ./arcade { Arcade }
+import ./arcade { Arcade, cabinet }
 import ./game { replace_trip, tick_trip }
 import ./money
 import ./shop { Item }
 import ./space { Side }
 import ./switches { Switch }
-import ./trip { Trip, near_counter }
+import ./trip { Trip, midway, near_counter }
 
 // A Session runs the view with no terminal.
 type Player {
@@ -522,6 +522,21 @@ test "R and Y in the shop bring back the week's pockets, toys and uses" {
   expect player.game == at_start and player.game.trip.purse.pockets.size == 21
   expect player.game.trip.toys.yo_yo.uses_left == 3
   expect player.game.trip.toys.owned == [:yo_yo, :gumball]
+}
+
+test "a pause stops a toy's clock" {
+  var player = setting_off()
+  layout = Arcade { obstacles: [cabinet(150, 5)], shop_column: 300 }
+  replace_trip(edit player.game, midway(layout, lead: 20))
+  player.press("2")
+  player.wait(30)
+  player.press("p")
+  player.wait(100)
+  player.press("p")
+  player.wait(49)
+  expect player.game.trip.toys.squirt_gun.is_running() and player.game.trip.shutter_column() == 127
+  player.wait(1)
+  expect not player.game.trip.toys.squirt_gun.is_running()
 }
 
 test "change of $29.90 makes 30 pieces, and Next out accounts for them all" {
