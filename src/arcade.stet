@@ -1,5 +1,6 @@
 // The layout of an arcade: what's in the way, and where the shop is.
 import ./money { Loose }
+import ./robot { Robot }
 import ./space { Area, Side }
 import ./switches { Switch }
 import ./walls
@@ -53,10 +54,10 @@ pub fn Arcade.blocks(self, area: Area) -> Bool {
     or @switches.any(switch => switch.blocks(area))
 }
 
-pub fn Arcade.weigh_switches(edit self, loose: [Loose], gravity: Side) {
+pub fn Arcade.weigh_switches(edit self, loose: [Loose], walker: Robot?, gravity: Side) {
   claim @switches.size == (old @switches).size
   claim every at in 0..@switches.size {
-    switches.obeys_weight((old @switches)[at], @switches[at], loose, gravity)
+    switches.obeys_weight((old @switches)[at], @switches[at], loose, walker, gravity)
   }
 
   // No wall appears where something might be.
@@ -64,5 +65,5 @@ pub fn Arcade.weigh_switches(edit self, loose: [Loose], gravity: Side) {
     if walls.is_solid(self, column, row) { walls.is_solid(old self, column, row) }
   }
 
-  for edit switch in @switches { switch.weigh(loose, gravity) }
+  for edit switch in @switches { switch.weigh(loose, walker, gravity) }
 }

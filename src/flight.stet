@@ -2,10 +2,10 @@
 import ./arcade { Arcade }
 import ./money { Kind, Loose }
 import ./space { Body, Side }
+import ./switches
 import ./walls
 
 const rolling_friction = 5
-const belt_speed = 90
 const paper_drag = 4
 
 // The backward drift that a bill settles into, which it sways around.
@@ -59,7 +59,7 @@ pub fn step(
 fn x_speed(piece: Loose, layout: Arcade, tick: Size) -> Int {
   for switch in layout.switches {
     if piece.body.rests_in(switch.plate()) { return 0 }
-    if piece.body.rests_in(switch.belt()) { return belt_speed }
+    if piece.body.rests_in(switch.belt()) { return switches.belt_speed }
   }
 
   speed = piece.body.x_speed

@@ -81,6 +81,7 @@ pub fn Game.start_week(edit self, week: Week) {
     == Timer { uses_left: if accounts.owned(@hauls).has(:yo_yo) { 3 } else { 0 } }
   claim @trip.toys.squirt_gun
     == Timer { uses_left: if accounts.owned(@hauls).has(:squirt_gun) { 2 } else { 0 } }
+  claim @trip.toys.robot is none
   claim @week == week and @hauls == old @hauls
 
   (@week, @trip, @phase, @selected) = (week, new_trip(week, @hauls), :ready, :gumball)

@@ -15,7 +15,7 @@ pub fn draw(trip: Trip, cents_caught: Int?) -> Frame {
   var stage = Stage { frame: paint.blank(paint.columns, space.rows + 2), left, ticks: trip.ticks }
   scenery.draw(edit stage, trip.arcade, trip.gravity)
   for switch in trip.arcade.switches {
-    draw_switch(edit stage, switch, switch.load(trip.purse.loose, trip.gravity))
+    draw_switch(edit stage, switch, switch.load(trip.purse.loose, trip.toys.robot, trip.gravity))
   }
 
   if cents_caught is some(cents) { draw_catch(edit stage, trip.child.body.area(), cents) }

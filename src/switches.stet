@@ -2,7 +2,10 @@
 // and a belt carries money to it through a slot that's too low for the child. Until the gate
 // opens, a backstop keeps money from flying past the plate.
 import ./money { Loose }
-import ./space { Area, Side }
+import ./robot { Robot }
+import ./space { Area, Body, Side }
+
+pub const belt_speed = 90
 
 const gate_width = 2
 const plate_width = 3
@@ -55,11 +58,29 @@ pub fn Switch.belt(self) -> Area {
   Area { column: start, row: @side.nearest_row, width: @plate().column - start }
 }
 
+// Whether the gate is shut, and a child of three cells each way has their middle column on its
+// belt.
+pub spec fn stands_on_belt(switch: Switch, child: Body, gravity: Side) -> Bool {
+  middle = child.x.floor_div(space.cell) + 1
+  not switch.is_open
+    and child.is_grounded
+    and gravity == switch.side
+    and child.y.floor_div(space.cell) == (if gravity is :floor { space.rows - 3 } else { 0 })
+    and switch.gate_column - switch.belt_lead <= middle < switch.gate_column + plate_distance
+}
+
 // The weight on the plate, as the rule words it. It counts the pieces that have come to rest in
-// the plate's cells, and only while gravity presses them against it.
-pub spec fn weight_on(switch: Switch, loose: [Loose], gravity: Side) -> Int {
+// the plate's cells, and the robot if it's there, and only while gravity presses them against it.
+pub spec fn weight_on(switch: Switch, loose: [Loose], walker: Robot?, gravity: Side) -> Int {
   if gravity != switch.side { return 0 }
   loose.sum(piece => if lies_on(switch, piece) { piece.kind.grams } else { 0 })
+    + if walker is some(standing) and stands_on(switch, standing) { 20 } else { 0 }
+}
+
+spec fn stands_on(switch: Switch, walker: Robot) -> Bool {
+  left = (switch.gate_column + plate_distance) * space.cell
+  left <= walker.x < left + plate_width * space.cell
+    and walker.plate.row == if switch.side is :floor { space.rows - 1 } else { 0 }
 }
 
 spec fn lies_on(switch: Switch, piece: Loose) -> Bool {
@@ -74,8 +95,8 @@ pub spec fn is_beyond_plate(switch: Switch, piece: Loose) -> Bool {
   piece.body.x >= (switch.gate_column + plate_distance + plate_width) * space.cell
 }
 
-pub fn Switch.load(self, loose: [Loose], gravity: Side) -> Int {
-  claim result == weight_on(self, loose, gravity)
+pub fn Switch.load(self, loose: [Loose], walker: Robot?, gravity: Side) -> Int {
+  claim result == weight_on(self, loose, walker, gravity)
 
   if gravity != @side { return 0 }
   plate = @plate()
@@ -84,24 +105,33 @@ pub fn Switch.load(self, loose: [Loose], gravity: Side) -> Int {
     if piece.body.rests_in(plate) { grams += piece.kind.grams }
   }
 
+  if walker is some(standing) and standing.area().overlaps(plate) { grams += robot.grams }
   grams
 }
 
 // Whether `after` is `before`, opened if and only if enough weight lies on it.
-pub spec fn obeys_weight(before: Switch, after: Switch, loose: [Loose], gravity: Side) -> Bool {
-  after.is_open == (before.is_open or weight_on(before, loose, gravity) >= before.grams_needed)
+pub spec fn obeys_weight(
+  before: Switch,
+  after: Switch,
+  loose: [Loose],
+  walker: Robot?,
+  gravity: Side,
+) -> Bool {
+  after.is_open
+      == (before.is_open or weight_on(before, loose, walker, gravity) >= before.grams_needed)
     and after.gate_column == before.gate_column
     and after.side == before.side
     and after.grams_needed == before.grams_needed
 }
 
-pub fn Switch.weigh(edit self, loose: [Loose], gravity: Side) {
-  claim obeys_weight(old self, self, loose, gravity)
+pub fn Switch.weigh(edit self, loose: [Loose], walker: Robot?, gravity: Side) {
+  claim obeys_weight(old self, self, loose, walker, gravity)
 
-  // A switch that asks for any weight at all can't open while all the money is in the air.
-  claim if @grams_needed > 0 and loose.all(piece => not piece.body.is_grounded) {
+  // A switch that asks for any weight at all can't open while all the money is in the air, unless
+  // the robot is out.
+  claim if @grams_needed > 0 and walker is none and loose.all(piece => not piece.body.is_grounded) {
     @is_open == old @is_open
   }
 
-  if @load(loose, gravity) >= @grams_needed { @is_open = true }
+  if @load(loose, walker, gravity) >= @grams_needed { @is_open = true }
 }

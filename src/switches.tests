@@ -8,7 +8,7 @@ fn lying(kind: Kind, column: Int = 109, row: Int = 14, is_grounded: Bool = true)
 // The plate is on the floor, in columns 109 to 111, and needs 11 grams.
 fn opens(loose: [Loose], gravity: Side = :floor) -> Bool {
   var switch = Switch.new(100, :floor, 11)
-  switch.weigh(loose, gravity)
+  switch.weigh(loose, none, gravity)
   switch.is_open
 }
 

@@ -1,9 +1,12 @@
 // The toys that the child has on a trip, and how much use is left in them.
+import ./robot { Robot }
 import ./shop { Item }
+import ./switches { Switch }
 
 pub table Toy | item: Item  | key: Char {
   yo_yo       | :yo_yo      | '1'
   squirt_gun  | :squirt_gun | '2'
+  robot       | :robot      | '3'
 }
 
 const yo_yo_uses = 3
@@ -39,10 +42,13 @@ pub type Toybox {
   pub readonly owned: List<Item>,
   pub readonly yo_yo: Timer,
   pub readonly squirt_gun: Timer,
+  // This is none unless the robot is out.
+  pub readonly robot: Robot? = none,
 }
   // A toy that isn't owned is never at work, and has no uses.
   claim @owned.has(:yo_yo) or @yo_yo == Timer { uses_left: 0 }
   claim @owned.has(:squirt_gun) or @squirt_gun == Timer { uses_left: 0 }
+  claim @owned.has(:robot) or @robot is none
 
 pub fn Toybox.new(take owned: List<Item>) -> Toybox {
   Toybox {
@@ -56,7 +62,18 @@ pub fn Toybox.throw_yo_yo(edit self) { @yo_yo.start(yo_yo_ticks) }
 
 pub fn Toybox.squirt(edit self) { @squirt_gun.start(squirt_gun_ticks) }
 
+pub fn Toybox.send_robot(edit self, start: Robot) {
+  if @owned.has(:robot) and @robot is none { @robot = start }
+}
+
+// Takes the robot back if its gate has opened.
+pub fn Toybox.recall_robot(edit self, all_switches: [Switch]) {
+  walker = @robot else return
+  if all_switches.any(switch => switch.is_open and switch.plate() == walker.plate) { @robot = none }
+}
+
 pub fn Toybox.tick(edit self) {
   @yo_yo.tick()
   @squirt_gun.tick()
+  @robot = @robot?.walked()
 }

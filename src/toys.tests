@@ -2,9 +2,14 @@ import ./arcade { Arcade, cabinet, shelf }
 import ./money { Kind }
 import ./switches { Switch }
 import ./trip { Trip, lay_down, midway }
-import ./space
+import ./space { Side }
 
 const one_cabinet = Arcade { obstacles: [cabinet(150, 5)], shop_column: 300 }
+
+// The belt is in columns 126 to 158, and the plate in 159 to 161.
+fn gate(grams: Int, side: Side = :floor) -> Arcade {
+  Arcade { switches: [Switch(150, side, grams)], shop_column: 300 }
+}
 
 fn wait(edit trip: Trip, ticks: Int) {
   for _ in 0..ticks { trip.tick() }
@@ -21,7 +26,7 @@ test "the yo-yo brings in a bill from 15 columns back in 14 ticks" {
 }
 
 test "a toy's key does nothing while that toy is at work" {
-  var trip = midway(one_cabinet)
+  var trip = midway(gate(25))
   toy = each(Toy.all)
   trip.use_toy(toy)
   wait(edit trip, each(0, 20, 39))
@@ -31,7 +36,7 @@ test "a toy's key does nothing while that toy is at work" {
 }
 
 test "a toy's key does nothing in a somersault" {
-  var trip = midway(one_cabinet)
+  var trip = midway(gate(25))
   trip.flip()
   trip.flip()
   wait(edit trip, each(0, 14))
@@ -112,4 +117,69 @@ test "the yo-yo pulls for 40 ticks, and then a coin rolls on" {
   expect trip.purse.loose[0].body.x == space.middle_of(155)
   trip.tick()
   expect trip.purse.loose[0].body.x == space.middle_of(155) + 95
+}
+
+fn load(trip: Trip) -> Int {
+  trip.arcade.switches[0].load(trip.purse.loose, trip.toys.robot, trip.gravity)
+}
+
+test "the robot goes at the belt's speed on either surface, and weighs 20 g once it's on the plate" {
+  side = each(Side.all)
+  var trip = midway(gate(21, side))
+  if side is :ceiling { trip.flip() }
+  wait(edit trip, 30)
+  trip.use_toy(:robot)
+  for ticks in 0..30 {
+    walker = trip.toys.robot else panic("the robot isn't out")
+    expect walker.x == space.middle_of(148) + 90 * min(ticks, 12)
+    expect walker.area().row == side.nearest_row and load(trip) == if ticks < 12 { 0 } else { 20 }
+    trip.tick()
+  }
+
+  expect not trip.arcade.switches[0].is_open
+}
+
+test "the robot sets off only where the child's middle column is on a shut gate's belt" {
+  (switch, works) = each(
+    (Switch(172, :floor, 5), true),
+    (Switch(173, :floor, 5), false),
+    (Switch(160, :ceiling, 5), false),
+    (Switch(160, :floor, 0), false),
+  )
+
+  var trip = midway(Arcade { switches: [switch], shop_column: 300 })
+  trip.tick()
+  trip.use_toy(:robot)
+  expect trip.child.body.column() == 147 and (trip.toys.robot is not none) == works
+}
+
+test "the robot doesn't set off from the air, or from a shelf over the belt" {
+  var trip = midway(Arcade { ..gate(25, :ceiling), obstacles: [shelf(140, 2, 10)] })
+  trip.flip()
+  for _ in 0..40 {
+    trip.tick()
+    trip.use_toy(:robot)
+    expect trip.toys.robot is none
+  }
+
+  expect trip.child.body.is_grounded and trip.child.body.row() == 3
+}
+
+test "the robot comes back if money opens the gate first, and can go again at the next gate" {
+  layout = Arcade { switches: [Switch(150, :floor, 5), Switch(190, :floor, 20)], shop_column: 300 }
+  var trip = midway(layout, [:nickel])
+  trip.use_toy(:robot)
+  lay_down(edit trip, 159)
+  expect trip.toys.robot is not none
+  trip.tick()
+  expect trip.arcade.switches[0].is_open and trip.toys.robot is none
+
+  while trip.toys.robot is none {
+    trip.tick()
+    trip.use_toy(:robot)
+  }
+
+  expect trip.child.body.column() + 1 == 190 - 24
+  wait(edit trip, 37)
+  expect trip.arcade.switches[1].is_open and trip.toys.robot is none
 }

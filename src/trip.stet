@@ -4,6 +4,7 @@ import ./child { Child, Stride }
 import ./flight
 import ./money { Kind, Loose }
 import ./purse { Purse }
+import ./robot
 import ./shop { Item }
 import ./space { Side }
 import ./switches
@@ -167,10 +168,25 @@ pub fn Trip.use_toy(edit self, toy: Toy) {
     @toys.squirt_gun == old @toys.squirt_gun
   }
 
+  // The robot sets off just when it's owned and at hand, and the child stands on a shut gate's
+  // belt.
+  spec is_on_belt = (old @arcade).switches.any(
+    switch => switches.stands_on_belt(switch, (old @child).body, (old @gravity))
+  )
+  spec is_at_hand = (old @toys).owned.has(:robot) and (old @toys).robot is none
+  claim if toy is :robot and @child.somersault_left == 0 and is_at_hand and is_on_belt {
+    @toys.robot is some(walker) and walker.x.floor_div(space.cell) == @child.body.column() + 1
+  } else {
+    @toys.robot == old @toys.robot
+  }
+
   if not @child.is_upright() { return }
   match toy {
     :yo_yo => @toys.throw_yo_yo()
     :squirt_gun => @toys.squirt()
+    :robot => if robot.set_off(@child.body, @gravity, @arcade.switches) is some(start) {
+      @toys.send_robot(start)
+    }
   }
 }
 
@@ -237,12 +253,26 @@ pub fn Trip.tick(edit self) {
   // A switch opens exactly when enough weight lies on its plate.
   claim @arcade.switches.size == (old @arcade.switches).size
   claim every at in 0..@arcade.switches.size {
-    switches.obeys_weight((old @arcade.switches)[at], @arcade.switches[at], @purse.loose, @gravity)
+    switches.obeys_weight(
+      (old @arcade.switches)[at],
+      @arcade.switches[at],
+      @purse.loose,
+      (old @toys.robot)?.walked(),
+      @gravity,
+    )
   }
 
   // A toy's clock runs with the trip's.
   claim toys.is_tick_later(old @toys.yo_yo, @toys.yo_yo)
   claim toys.is_tick_later(old @toys.squirt_gun, @toys.squirt_gun)
+
+  // A robot that's out walks on, and comes back just when its gate is open.
+  claim if (old @toys.robot) is some(walker)
+      and not @arcade.switches.any(switch => switch.is_open and switch.plate() == walker.plate) {
+    @toys.robot == walker.walked()
+  } else {
+    @toys.robot is none
+  }
 
   // A shutter that's shorted out moves only when it's dragged, and any other always comes on.
   claim if (old @toys.squirt_gun.ticks_left) > 0 {
@@ -292,7 +322,8 @@ pub fn Trip.tick(edit self) {
   }
 
   @purse.lose_behind(@shutter_column())
-  @arcade.weigh_switches(@purse.loose, @gravity)
+  @arcade.weigh_switches(@purse.loose, @toys.robot, @gravity)
+  @toys.recall_robot(@arcade.switches)
 }
 
 fn Trip.spill(edit self) {

@@ -290,7 +290,7 @@ test "what hits the backstop ends up on the plate, and a coin in its last column
 
   // A bill flutters back as it falls, as it does from any wall.
   expect trip.throw_over_plate().column() == if kind.is_paper() { 69 } else { 71 }
-  expect trip.arcade.switches[0].load(trip.purse.loose, side) == kind.grams
+  expect trip.arcade.switches[0].load(trip.purse.loose, none, side) == kind.grams
 }
 
 test "money flies past the plate of an open gate" {
