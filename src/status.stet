@@ -1,8 +1,10 @@
-// Draws the rows under the arcade, which say where the money is and what to do next.
+// Draws the rows under the arcade, which say where the money is, what toys are at hand and what to
+// do next.
 import extra/tui { Frame }
 import ./hints
 import ./money { dollars }
 import ./paint { bold, ink }
+import ./toys { Toy, Toybox }
 import ./trip { Trip }
 
 const piece_width = 2  // a glyph and a space
@@ -10,6 +12,7 @@ const piece_width = 2  // a glyph and a space
 pub fn draw(edit frame: Frame, row: Int, current: Trip) {
   draw_pockets(edit frame, row, current)
   draw_tally(edit frame, row + 1, current)
+  draw_toys(edit frame, row + 2, current.toys)
   if hints.hint(current) is some(hint) {
     color = if hint.is_urgent { paint.red } else { paint.cyan }
     paint.centered(edit frame, row + 3, hint.text, ink(color))
@@ -54,4 +57,24 @@ fn draw_tally(edit frame: Frame, row: Int, current: Trip) {
   }
 
   frame.append("  =  {dollars(current.purse.starting_cents)}", ink(paint.gray))
+}
+
+// A toy is lit while it's at work, and gray once it's used up.
+fn draw_toys(edit frame: Frame, row: Int, toybox: Toybox) {
+  at_hand = Toy.all.filter(toy => toybox.owned.has(toy.item))
+  if at_hand.is_empty() { return }
+
+  frame.put(2, row, "Toys", ink(paint.gray))
+  for toy in at_hand {
+    uses_left = toybox.timer(toy)?.uses_left
+    uses = if uses_left is some(count) { "{count} left" } else { "no limit" }
+    style = if toybox.is_at_work(toy) {
+      bold(paint.night, on: paint.gold)
+    } else {
+      ink(if uses_left == 0 { paint.gray } else { paint.white })
+    }
+
+    frame.append("  ", ink(paint.gray))
+    frame.append("[{toy.key}] {toy.item.title}: {uses}", style)
+  }
 }

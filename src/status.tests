@@ -2,6 +2,9 @@ import extra/tui { Style }
 import ./arcade { Arcade }
 import ./bot
 import ./money { Kind }
+import ./shop { Item }
+import ./switches { Switch }
+import ./trip { midway }
 import ./weeks { Week }
 
 const warning = "The shutter is right behind you!"
@@ -41,4 +44,34 @@ test "Next out lists 21 pieces, and with any more it ends by saying how many it 
   } else {
     listed >= 16 and line.ends_with("@ +{size - listed} more")
   }
+}
+
+fn toy_line(current: Trip) -> Text {
+  var frame = paint.blank(paint.columns, 4)
+  draw(edit frame, 0, current)
+  frame.text().split('\n').get(2)?.trim() else ""
+}
+
+test "the line under the money shows just the toys that are owned, with their keys and uses" {
+  owned: List<Item> = each([], [:gumball, :kite], [:squirt_gun], copy Item.all[..])
+  expect toy_line(Trip.new(Arcade { shop_column: 200 }, [], owned)) == match owned.size {
+    1 => "Toys  [2] Squirt gun: 2 left"
+    8 => "Toys  [1] Yo-yo: 3 left  [2] Squirt gun: 2 left  [3] Tin robot: no limit"
+    else => ""
+  }
+}
+
+test "the toy that's at work is lit, and has a use fewer" {
+  (toy, entry) = each(
+    (Toy.yo_yo, "[1] Yo-yo: 2 left"),
+    (Toy.squirt_gun, "[2] Squirt gun: 1 left"),
+    (Toy.robot, "[3] Tin robot: no limit"),
+  )
+
+  var current = midway(Arcade { switches: [Switch(150, :floor, 25)], shop_column: 300 })
+  current.use_toy(toy)
+  var frame = paint.blank(paint.columns, 4)
+  draw(edit frame, 0, current)
+  lit = frame.runs()[2].filter(run => run.style == bold(paint.night, on: paint.gold))
+  expect lit.map(run => run.text) == [entry]
 }

@@ -58,6 +58,19 @@ pub fn Toybox.new(take owned: List<Item>) -> Toybox {
   }
 }
 
+// Returns none for the robot, which has no limit.
+pub fn Toybox.timer(self, toy: Toy) -> Timer? {
+  match toy {
+    :yo_yo => @yo_yo
+    :squirt_gun => @squirt_gun
+    :robot => none
+  }
+}
+
+pub fn Toybox.is_at_work(self, toy: Toy) -> Bool {
+  if @timer(toy) is some(timer) { timer.is_running() } else { @robot is not none }
+}
+
 pub fn Toybox.throw_yo_yo(edit self) { @yo_yo.start(yo_yo_ticks) }
 
 pub fn Toybox.squirt(edit self) { @squirt_gun.start(squirt_gun_ticks) }

@@ -592,6 +592,16 @@ test "a toy's key does nothing in a pause, behind a question or before setting o
   expect player.game == before
 }
 
+test "a toy's description gives its key, and it's listed from the week after it's paid for" {
+  (item, key) = each((Item.yo_yo, 1), (Item.squirt_gun, 2), (Item.robot, 3))
+  var player = setting_off()
+  player.go_to_counter(1000)
+  player.choose(item)
+  expect player.screen().contains("Key {key}, ") and player.screen().contains(item.blurb)
+  player.press("n")
+  expect player.screen().lines()[20].contains("Toys  [{key}] {item.title}: ")
+}
+
 test "change of $29.90 makes 30 pieces, and Next out accounts for them all" {
   var player = Player {}
   player.press("\r")
