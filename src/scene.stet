@@ -3,10 +3,13 @@ import extra/tui { Frame }
 import ./child
 import ./money { Loose }
 import ./paint { bold, ink }
+import ./robot { Robot }
 import ./scenery { Stage }
 import ./space { Area }
 import ./switches { Switch }
 import ./trip { Trip }
+
+const yo_yo_string = 8  // in columns
 
 // Returns the visible part of the arcade, with a row each for the ceiling and the floor.
 pub fn draw(trip: Trip, cents_caught: Int?) -> Frame {
@@ -14,14 +17,17 @@ pub fn draw(trip: Trip, cents_caught: Int?) -> Frame {
   left = min(trip.shutter_column(), trip.arcade.end_column() - paint.columns)
   var stage = Stage { frame: paint.blank(paint.columns, space.rows + 2), left, ticks: trip.ticks }
   scenery.draw(edit stage, trip.arcade, trip.gravity)
+  if trip.toys.robot is some(walker) { draw_robot(edit stage, walker) }
   for switch in trip.arcade.switches {
     draw_switch(edit stage, switch, switch.load(trip.purse.loose, trip.toys.robot, trip.gravity))
   }
 
   if cents_caught is some(cents) { draw_catch(edit stage, trip.child.body.area(), cents) }
   draw_child(edit stage, trip)
+  if trip.toys.is_at_work(:yo_yo) { draw_yo_yo(edit stage, trip) }
+  if trip.toys.is_at_work(:squirt_gun) { draw_water(edit stage, trip) }
   for piece in trip.purse.loose { draw_money(edit stage, piece) }
-  draw_shutter(edit stage, trip.shutter_column())
+  draw_shutter(edit stage, trip.shutter_column(), trip.toys.is_at_work(:squirt_gun))
   stage.frame
 }
 
@@ -64,10 +70,45 @@ fn draw_money(edit stage: Stage, piece: Loose) {
   stage.put(piece.body.column(), piece.body.row(), glyph, paint.money_style(piece.kind))
 }
 
-fn draw_shutter(edit stage: Stage, column: Int) {
+fn draw_shutter(edit stage: Stage, column: Int, is_shorted: Bool) {
   closed = Area { column: stage.left, row: 0, width: column - stage.left, height: space.rows }
   stage.fill(closed, "≡", ink(paint.shadow))
-  stage.fill(Area { ..closed, column, width: 1 }, "▓", ink(paint.red))
+  stage.fill(
+    Area { ..closed, column, width: 1 },
+    "▓",
+    ink(if is_shorted { paint.cyan } else { paint.red }),
+  )
+  if is_shorted {
+    for row in 1 + stage.ticks / 2 % 3..space.rows by 3 {
+      stage.put(column, row, "*", bold(paint.gold))
+    }
+  }
+}
+
+// The robot has a head, so that it still shows when money lies at its feet. A gate is drawn over
+// that, as it ducks through the slot.
+fn draw_robot(edit stage: Stage, walker: Robot) {
+  feet = walker.area()
+  stage.put(feet.column, feet.row, "Π", bold(paint.white))
+  stage.put(feet.column, if feet.row == 0 { 1 } else { feet.row - 1 }, "Ö", bold(paint.white))
+}
+
+// The yo-yo is thrown out behind the child and reeled in, again and again.
+fn draw_yo_yo(edit stage: Stage, trip: Trip) {
+  area = trip.child.body.area()
+  length = trip.toys.yo_yo.ticks_left % yo_yo_string
+  stage.put(area.column - length - 1, area.row + 1, "Ø{"─".repeat(length)}", bold(paint.pink))
+}
+
+// Drops of water fly from the child to the shutter, and pass behind the walls.
+fn draw_water(edit stage: Stage, trip: Trip) {
+  area = trip.child.body.area()
+  for column in trip.shutter_column() + 1..area.column {
+    is_drop = (column + stage.ticks).floor_mod(3) == 0
+    if is_drop and not trip.arcade.blocks(Area { column, row: area.row }) {
+      stage.put(column, area.row, "°", bold(paint.cyan))
+    }
+  }
 }
 
 // Returns the child's three rows, from the top.

@@ -2,6 +2,7 @@
 import extra/tui { Style }
 import ./arcade { Arcade }
 import ./bot
+import ./trip { lay_down, midway }
 import ./weeks { Week }
 
 data Cell { glyph: Char, style: Style }
@@ -15,7 +16,11 @@ fn Picture.new(trip: Trip) -> Picture {
     runs.flat_map(run => run.text.char_list().map(glyph => Cell { glyph, style: run.style }))
   })
 
-  shutter = Cell { glyph: '▓', style: ink(paint.red) }
+  shutter = Cell {
+    glyph: '▓',
+    style: ink(if trip.toys.is_at_work(:squirt_gun) { paint.cyan } else { paint.red }),
+  }
+
   shutter_at = cells[1].find(shutter) else panic("the shutter isn't in view")
   Picture { cells, left: trip.shutter_column() - shutter_at }
 }
@@ -154,4 +159,42 @@ test "the surface that gravity pulls toward is lit, and the arrows point at it" 
   trip.flip()
   expect Picture(trip).at(8, 15) == Cell { glyph: '^', style: ink(paint.shadow) }
   expect Picture(trip).at(8, -1) == Cell { glyph: '^', style: ink(paint.cyan) }
+}
+
+const gate_ahead = Arcade { switches: [Switch(150, :floor, 25)], shop_column: 300 }
+
+test "the yo-yo shows behind the child for as long as it's at work, even with nothing to pull" {
+  var trip = midway(gate_ahead)
+  trip.use_toy(:yo_yo)
+  for ticks in 0..45 {
+    expect Picture(trip).text(139, 13, 8).contains("Ø") == (ticks < 40)
+    trip.tick()
+  }
+}
+
+test "water flies at the shutter, and it sparks, for as long as it's shorted out" {
+  var trip = midway(gate_ahead)
+  trip.use_toy(:squirt_gun)
+  for ticks in 0..85 {
+    picture = Picture(trip)
+    has_sparks = picture.cells.any(row => row[0].glyph == '*')
+    expect has_sparks == (ticks < 80) and picture.text(140, 12, 3).contains("°") == (ticks < 80)
+    trip.tick()
+  }
+}
+
+test "the robot is drawn where it is, even in the slot, and shows over a coin on the plate" {
+  var trip = midway(gate_ahead, [:dime])
+  trip.use_toy(:robot)
+  for _ in 0..15 {
+    trip.tick()
+    column = trip.toys.robot?.area().column else panic("the robot isn't out")
+    if column >= 150 {
+      expect Picture(trip).text(column, 14, 1) == "Π"
+      expect Picture(trip).text(column, 13, 1) == if column < 152 { "╬" } else { "Ö" }
+    }
+  }
+
+  lay_down(edit trip, 159)
+  expect Picture(trip).text(159, 13, 1) == "Ö" and Picture(trip).text(159, 14, 1) == "•"
 }
