@@ -620,6 +620,73 @@ test "change of $29.90 makes 30 pieces, and Next out accounts for them all" {
     == "Next out © 25¢ 6g   @ 50¢ 11g  $ $1 1g    o $ © • $ o © • o @ © o • @ +13 more"
 }
 
+test "the title screen gives the aim" {
+  var player = Player {}
+  expect player.screen().contains("own all eight items.")
+}
+
+fn after_buying_everything() -> Player {
+  var player = after_buying_yo_yo_and_gumball()
+  player.finish_week(1200, [:robot, :comic])
+  expect player.screen().contains("Pockets $12.50")
+  player.finish_week(1250, [:kite, :stickers, :jawbreaker])
+  expect player.screen().contains("Pockets $11.15")
+  player.finish_week(615, [:squirt_gun])
+  player
+}
+
+// The lines that aren't blank, with their words one space apart.
+fn Player.wording(edit self) -> List<Text> {
+  @screen().lines().filter(line => not line.is_blank()).map(line => line.words().list().join(" "))
+}
+
+test "the last screen accounts for each week and the whole game, and celebrates all eight" {
+  var player = after_buying_everything()
+  expect player.wording() == [
+    "Home, and the right way up",
+    "Week 1: Loose Change Started with $10.00, and $9.00 reached the counter",
+    "Yo-yo, Gumball $5.45 change",
+    "Week 2: Heavy Metal Started with $15.45, and $12.00 reached the counter",
+    "Tin robot, Comic $2.50 change",
+    "Week 3: Pinball Alley Started with $12.50, and $12.50 reached the counter",
+    "Dragon kite, Star stickers, Jawbreaker $1.15 change",
+    "Week 4: Closing Time Started with $11.15, and $6.15 reached the counter",
+    "Squirt gun $0.90 change",
+    "Pocket money $40.00 = $29.65 spent + $9.45 lost + $0.90 left",
+    "You own 8 of the 8 items.",
+    `* \O/ * ALL EIGHT! You've bought the whole shop! * \O/ *`,
+    "Enter play again Q quit",
+  ]
+}
+
+test "a new game at week 3 has $10 and no toys, and accounts for just its own two weeks" {
+  var player = after_buying_everything()
+  player.press("\r3")
+  expect player.screen().contains("Pockets $10.00") and not player.screen().contains("Toys")
+  player.press("\r")
+  before = player.game
+  player.press("123")
+  expect player.game == before and before.phase is :playing and before.week is :third
+
+  player.finish_week(400, [])
+  player.finish_week(1000, [])
+  expect player.wording().has("Pocket money $20.00 = $0.00 spent + $10.00 lost + $10.00 left")
+  expect player.screen().contains("You own 0 of") and not player.screen().contains("ALL EIGHT")
+}
+
+test "the last screen has room for a whole game's shopping in one week" {
+  var player = Player {}
+  player.press("\r")
+  for cents in [1000, 2000, 3000] { player.finish_week(cents, []) }
+  dearest = Item.all.reversed()[..each(7, 8)]
+  player.finish_week(4000, dearest)
+  screen = player.screen()
+  expect dearest.all(item => screen.contains(item.title))
+  expect screen.contains("Started with $40.00, and $40.00 reached the counter")
+  expect screen.contains(if dearest.size == 8 { "$10.35 change" } else { "$10.40 change" })
+  expect screen.contains("ALL EIGHT") == (dearest.size == 8)
+}
+
 test "a catch is shown beside the child for a moment" {
   var player = setting_off()
   replace_trip(edit player.game, Trip.new(Arcade { shop_column: 200 }, [:quarter]))
