@@ -1,5 +1,6 @@
 // These tests play each week through, as an expert, a beginner and at random.
 import ./bot { Key, beginner_keys }
+import ./money
 import ./trip { Trip }
 
 const beam_width = 150
@@ -11,26 +12,35 @@ fn promise(attempt: Trip) -> Int {
     - attempt.purse.loose.sum(piece => 200 + max(x - piece.body.x, 0))
 }
 
+// The keys so far, and where they've led.
+data Route { keys: List<Key>, trip: Trip }
+
 // Searches for keys that bring every cent to the counter, keeping the best few attempts each time.
-fn has_perfect_route(week: Week) -> Bool {
-  var attempts: List<Trip> = [Trip.new(week.arcade(), pocket_money)]
+// They never empty the pockets, so they wouldn't disturb any change at the bottom.
+fn perfect_route(week: Week) -> List<Key>? {
+  var attempts: List<Route> = [Route { keys: [], trip: Trip.new(week.arcade(), pocket_money) }]
   while not attempts.is_empty() {
-    var longer = List<Trip>()
+    var longer = List<Route>()
     for attempt in attempts {
       for key in Key.all {
-        var next = attempt
+        var next = attempt.trip
         bot.play(edit next, key)
-        if next.ending() == :at_counter and next.purse.tally().in_pockets == 1000 { return true }
-        if next.ending() is none and next.purse.lost.is_empty() { longer.push(next) }
+        keys = attempt.keys + [key]
+        if next.ending() == :at_counter and next.purse.tally().in_pockets == 1000 { return keys }
+        if next.ending() is none
+            and next.purse.lost.is_empty()
+            and not next.purse.pockets.is_empty() {
+          longer.push(Route { keys, trip: next })
+        }
       }
     }
 
-    longer.sort_by_int(attempt => -promise(attempt))
+    longer.sort_by_int(attempt => -promise(attempt.trip))
     attempts.clear()
     var seen = Set<(Int, Int, Int, Int)>()
     for attempt in take longer {
-      body = attempt.child.body
-      outline = (body.column() / 2, body.row() / 3, attempt.gravity.sign, attempt.purse.loose.size)
+      (body, gravity) = (attempt.trip.child.body, attempt.trip.gravity)
+      outline = (body.column() / 2, body.row() / 3, gravity.sign, attempt.trip.purse.loose.size)
       if attempts.size < beam_width and not seen.has(outline) {
         seen.add(outline)
         attempts.push(attempt)
@@ -38,12 +48,20 @@ fn has_perfect_route(week: Week) -> Bool {
     }
   }
 
-  false
+  none
 }
 
-test "every week can be finished without losing a cent" {
+test "every week can be finished without losing a cent or using a toy, with any change or none" {
   set_time_limit(120s)
-  expect has_perfect_route(each(Week.all))
+  week = each(Week.all)
+  keys = perfect_route(week) else panic("there's no route")
+
+  // The most change that there can be is $10 from each earlier week.
+  for change in 0..=1000 * Int(week) by 5 {
+    var attempt = Trip.new(week.arcade(), money.make_change(change) + pocket_money)
+    for key in keys { bot.play(edit attempt, key) }
+    expect attempt.ending() == :at_counter and attempt.purse.tally().in_pockets == change + 1000
+  }
 }
 
 fn beginner_plays(week: Week) -> Trip {
