@@ -1,6 +1,9 @@
 // Plays trips for other tests.
 import random
+import ./money
+import ./shop { Item }
 import ./space { Area }
+import ./toys { Toy }
 import ./trip { Trip }
 import ./weeks { Week }
 
@@ -42,10 +45,15 @@ pub fn beginner_keys(attempt: Trip) -> List<Key> {
   if area.column - attempt.shutter_column() < 25 { [:swoop] } else { [:wait] }
 }
 
+pub fn pockets(is_rich: Bool) -> List<money.Kind> {
+  money.make_change(if is_rich { 2995 } else { 0 }) + weeks.pocket_money
+}
+
 // Returns a trip as it is after each of its ticks. Purely random keys would seldom pass the first
-// gate, so they interrupt a beginner's.
-pub fn wild_trip(week: Week, seed: u64) -> List<Trip> {
-  var attempt = Trip.new(week.arcade(), weeks.pocket_money), moments = List<Trip>()
+// gate, so they interrupt a beginner's. A rich child has change, and plays with every toy.
+pub fn wild_trip(week: Week, seed: u64, is_rich: Bool = false) -> List<Trip> {
+  owned: List<Item> = if is_rich { copy Item.all[..] } else { [] }
+  var attempt = Trip.new(week.arcade(), pockets(is_rich), owned), moments = List<Trip>()
   var rng = random.new(seed)
   wildness = [3, 30, 300][rng.below(3)]
   loop {
@@ -53,6 +61,7 @@ pub fn wild_trip(week: Week, seed: u64) -> List<Trip> {
       for tick in 0..ticks_per_key {
         if tick == 0 { press(edit attempt, key) }
         if rng.below(wildness) == 0 { press(edit attempt, Key.all[rng.below(Key.all.size)]) }
+        if is_rich and rng.below(30) == 0 { attempt.use_toy(Toy.all[rng.below(Toy.all.size)]) }
         attempt.tick()
         moments.push(attempt)
         if attempt.ending() is not none { return moments }
@@ -62,8 +71,8 @@ pub fn wild_trip(week: Week, seed: u64) -> List<Trip> {
 }
 
 // Returns a wild trip's moments, and then those that would follow if the player gave up at one.
-pub fn wild_and_abandoned_trip(week: Week, seed: u64) -> List<Trip> {
-  var moments = wild_trip(week, seed)
+pub fn wild_and_abandoned_trip(week: Week, seed: u64, is_rich: Bool = false) -> List<Trip> {
+  var moments = wild_trip(week, seed, is_rich)
   var idle = moments[Int(seed % u64(moments.size))]
   while idle.ending() is none {
     idle.tick()

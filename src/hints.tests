@@ -76,8 +76,8 @@ fn is_good_advice(advice: Hint, current: Trip) -> Bool {
   }
 }
 
-fn expect_good_advice(week: Week, seed: u64) {
-  for current in bot.wild_and_abandoned_trip(week, seed) {
+fn expect_good_advice(week: Week, seed: u64, is_rich: Bool = false) {
+  for current in bot.wild_and_abandoned_trip(week, seed, is_rich) {
     if hint(current) is some(advice) { expect is_good_advice(advice, current) }
   }
 }
@@ -85,6 +85,11 @@ fn expect_good_advice(week: Week, seed: u64) {
 test "in wild play, and wherever the player gives up, every hint works" (week: Week, seed: u64) {
   set_time_limit(120s)
   expect_good_advice(week, seed)
+}
+
+test "every hint works for a child with change and toys too" (week: Week, seed: u64) {
+  set_time_limit(120s)
+  expect_good_advice(week, seed, is_rich: true)
 }
 
 test "the hints work in a trip where the child drops past a cabinet's edge near the shutter" {

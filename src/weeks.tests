@@ -79,7 +79,7 @@ test "a beginner gets through every week, with some of the money" {
 }
 
 // Checks one moment of a trip against the rules, without asking the arcade what it blocks.
-fn expect_rules_hold(attempt: Trip) {
+fn expect_rules_hold(attempt: Trip, started_with: [money.Kind]) {
   (layout, purse) = (attempt.arcade, attempt.purse)
   var walls = layout.obstacles.map(obstacle => obstacle.area) + [layout.shop_front()]
   for switch in layout.switches {
@@ -97,10 +97,31 @@ fn expect_rules_hold(attempt: Trip) {
   }
 
   pieces = purse.pockets + purse.loose.map(piece => piece.kind) + purse.lost
-  expect pieces.sorted_by(kind => Int(kind)) == pocket_money.sorted_by(kind => Int(kind))
+  expect pieces.sorted_by(kind => Int(kind)) == started_with.sorted_by(kind => Int(kind))
 }
 
 test "in wild play nothing enters a wall, and every piece is somewhere" (week: Week, seed: u64) {
   set_time_limit(120s)
-  for attempt in bot.wild_trip(week, seed) { expect_rules_hold(attempt) }
+  for attempt in bot.wild_trip(week, seed) { expect_rules_hold(attempt, pocket_money) }
+}
+
+test "wild play with change and toys keeps those rules, and the toys run out" (
+  week: Week,
+  seed: u64,
+) {
+  set_time_limit(120s)
+  (moments, pockets) = (bot.wild_trip(week, seed, is_rich: true), bot.pockets(is_rich: true))
+  for attempt in moments { expect_rules_hold(attempt, pockets) }
+
+  // A use is over by the end of its last tick.
+  expect moments.count(attempt => attempt.toys.is_at_work(:yo_yo)) <= 3 * 39
+  expect moments.count(attempt => attempt.toys.is_at_work(:squirt_gun)) <= 2 * 79
+}
+
+// The robot doesn't look where it's going.
+test "nothing is in the way on any belt or plate" {
+  layout = each(Week.all).arcade()
+  for switch in layout.switches {
+    expect not layout.blocks(switch.belt()) and not layout.blocks(switch.plate())
+  }
 }
