@@ -15,4 +15,15 @@ pub fn left(hauls: [Haul]) -> Int {
   if hauls.last() is some(haul) { haul.basket.change() } else { 0 }
 }
 
-pub fn owned(hauls: [Haul]) -> List<Item> { hauls.flat_map(haul => haul.basket.items) }
+// Whether `items` has all that was paid for, and nothing else.
+pub spec fn are_bought(items: [Item], hauls: [Haul]) -> Bool {
+  every item: Item {
+    items.has(item) == hauls.any(haul => haul.basket.items.has(item))
+  }
+}
+
+pub fn owned(hauls: [Haul]) -> List<Item> {
+  claim are_bought(result, hauls)
+
+  hauls.flat_map(haul => haul.basket.items)
+}

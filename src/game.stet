@@ -31,20 +31,25 @@ pub type Game {
   claim @question is none or @phase is not :playing
 
   // The $10 of each week that's over has been spent, lost on the way or kept as change.
-  claim 1000 * @hauls.size == accounts.spent(@hauls) + accounts.lost(@hauls) + accounts.left(@hauls)
+  claim 1000 * @hauls.size
+    == @hauls.sum(haul => haul.basket.items.sum(item => item.cents))
+      + @hauls.sum(haul => haul.starting_cents - haul.basket.budget)
+      + accounts.left(@hauls)
 
   // The week that's under way has that change, and $10 more.
   claim @phase is :home or @trip.purse.starting_cents == accounts.left(@hauls) + 1000
+
+  // So what doesn't reach the counter is just what the shutter took, and what was left loose.
   claim if @phase is :shopping(basket) {
     basket.budget == @trip.purse.pockets.sum(kind => kind.cents)
   }
 
   // Each item can be bought once a game.
-  claim every item: Item { accounts.owned(@hauls).count(held => held == item) <= 1 }
-  claim if @phase is :shopping(basket) { basket.owned == accounts.owned(@hauls) }
+  claim every item: Item { @hauls.count(haul => haul.basket.items.has(item)) <= 1 }
+  claim if @phase is :shopping(basket) { accounts.are_bought(basket.owned, @hauls) }
 
   // A trip has just the toys that were paid for in earlier weeks.
-  claim @phase is :home or @trip.toys.owned == accounts.owned(@hauls)
+  claim @phase is :home or accounts.are_bought(@trip.toys.owned, @hauls)
 
   // A game that's started from the title has nothing to build on.
   claim if @phase is :title { @hauls.is_empty() }
@@ -75,12 +80,12 @@ pub fn Game.start_week(edit self, week: Week) {
   // Every week starts with the change and ten dollars, all of it in the pockets.
   claim @trip.purse.starting_cents == accounts.left(@hauls) + 1000
   claim @trip.purse.pockets.sum(kind => kind.cents) == accounts.left(@hauls) + 1000
+  claim @trip.purse.pockets == money.make_change(accounts.left(@hauls)) + weeks.pocket_money
 
   // The toys have all their uses.
-  claim @trip.toys.yo_yo
-    == Timer { uses_left: if accounts.owned(@hauls).has(:yo_yo) { 3 } else { 0 } }
+  claim @trip.toys.yo_yo == Timer { uses_left: if @trip.toys.owned.has(:yo_yo) { 3 } else { 0 } }
   claim @trip.toys.squirt_gun
-    == Timer { uses_left: if accounts.owned(@hauls).has(:squirt_gun) { 2 } else { 0 } }
+    == Timer { uses_left: if @trip.toys.owned.has(:squirt_gun) { 2 } else { 0 } }
   claim @trip.toys.robot is none
   claim @week == week and @hauls == old @hauls
 
@@ -98,9 +103,17 @@ pub fn Game.pause(edit self) {
   if @phase is :playing { @phase = :paused }
 }
 
-pub fn Game.flip(edit self) { @trip.flip() }
+pub fn Game.flip(edit self) {
+  proved require @phase is :playing
 
-pub fn Game.steer(edit self, stride: Stride) { @trip.steer(stride) }
+  @trip.flip()
+}
+
+pub fn Game.steer(edit self, stride: Stride) {
+  proved require @phase is :playing
+
+  @trip.steer(stride)
+}
 
 pub fn Game.use_toy(edit self, toy: Toy) {
   proved require @phase is :playing
@@ -166,7 +179,7 @@ pub fn Game.toggle_selected(edit self) {
   claim if (old @phase) is :shopping(before) {
     @phase is :shopping(after) and every item: Item {
       is_held = before.items.has(item)
-      is_owned = accounts.owned(@hauls).has(item)
+      is_owned = @hauls.any(haul => haul.basket.items.has(item))
       is_covered = before.items.sum(held => held.cents) + item.cents <= before.budget
       after.items.has(item)
         == if item == old @selected { not is_held and not is_owned and is_covered } else { is_held }

@@ -30,16 +30,59 @@ pub fn make_change(cents: Int) -> List<Kind> {
   // Every piece and every price is a whole number of nickels.
   require cents >= 0, cents % 5 == 0
   claim result.sum(kind => kind.cents) == cents
+  claim every at in 1..result.size { result[at - 1].cents >= result[at].cents }
+
+  // No other pieces make the same sum with fewer.
+  claim result.size == fewest_pieces(cents)
 
   var pieces = List<Kind>(), owed = cents
-  for kind in largest_first {
+  for at, kind in largest_first {
+    invariant owed >= 0 and owed % 5 == 0 and pieces.sum(given => given.cents) + owed == cents
+    invariant if at > 0 { owed < largest_first[at - 1].cents }
+    invariant pieces.size + fewest_pieces(owed) == fewest_pieces(cents)
+    invariant every given in pieces { at > 0 and given.cents >= largest_first[at - 1].cents }
+    invariant every i in 1..pieces.size { pieces[i - 1].cents >= pieces[i].cents }
+
     while owed >= kind.cents {
+      invariant owed >= 0 and owed % 5 == 0 and pieces.sum(given => given.cents) + owed == cents
+      invariant if at > 0 { owed < largest_first[at - 1].cents }
+      invariant pieces.size + fewest_pieces(owed) == fewest_pieces(cents)
+      invariant every given in pieces { given.cents >= kind.cents }
+      invariant every i in 1..pieces.size { pieces[i - 1].cents >= pieces[i].cents }
+
       pieces.push(kind)
       owed -= kind.cents
     }
   }
 
   pieces
+}
+
+spec fn fewest_pieces(cents: Int) -> Int {
+  cents / 500
+    + cents % 500 / 100
+    + cents % 100 / 50
+    + cents % 50 / 25
+    + cents % 25 / 10
+    + cents % 25 % 10 / 5
+}
+
+// No handful of pieces makes its sum with fewer than that.
+pub proof fn none_is_fewer(pieces: [Kind]) {
+  claim pieces.sum(kind => kind.cents) % 5 == 0
+  claim pieces.size >= fewest_pieces(pieces.sum(kind => kind.cents))
+
+  if pieces.size > 0 {
+    rest = pieces[..pieces.size - 1]
+    none_is_fewer(rest)
+    prove pieces == rest + [pieces[pieces.size - 1]]
+    one_more(rest.sum(kind => kind.cents), pieces[pieces.size - 1])
+  }
+}
+
+proof fn one_more(cents: Int, kind: Kind) {
+  require cents >= 0, cents % 5 == 0
+  claim fewest_pieces(cents + kind.cents) <= fewest_pieces(cents) + 1 by { cases kind }
 }
 
 pub fn dollars(cents: Int) -> Text {

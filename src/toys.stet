@@ -79,8 +79,16 @@ pub fn Toybox.send_robot(edit self, start: Robot) {
   if @owned.has(:robot) and @robot is none { @robot = start }
 }
 
-// Takes the robot back if its gate has opened.
+// Whether `after` is `before`, taken back if and only if its gate is open.
+pub spec fn is_recalled(before: Robot?, after: Robot?, all_switches: [Switch]) -> Bool {
+  walker = before else return after is none
+  is_open = all_switches.any(switch => switch.is_open and switch.plate() == walker.plate)
+  if is_open { after is none } else { after == before }
+}
+
 pub fn Toybox.recall_robot(edit self, all_switches: [Switch]) {
+  claim is_recalled(old @robot, @robot, all_switches)
+
   walker = @robot else return
   if all_switches.any(switch => switch.is_open and switch.plate() == walker.plate) { @robot = none }
 }

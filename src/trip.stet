@@ -175,7 +175,12 @@ pub fn Trip.use_toy(edit self, toy: Toy) {
   )
   spec is_at_hand = (old @toys).owned.has(:robot) and (old @toys).robot is none
   claim if toy is :robot and @child.somersault_left == 0 and is_at_hand and is_on_belt {
-    @toys.robot is some(walker) and walker.x.floor_div(space.cell) == @child.body.column() + 1
+    @toys.robot is some(walker)
+      and walker.x.floor_div(space.cell) == @child.body.column() + 1
+      and @arcade.switches.any(
+        switch => switches.stands_on_belt(switch, @child.body, @gravity)
+          and walker.plate == switch.plate()
+      )
   } else {
     @toys.robot == old @toys.robot
   }
@@ -267,12 +272,7 @@ pub fn Trip.tick(edit self) {
   claim toys.is_tick_later(old @toys.squirt_gun, @toys.squirt_gun)
 
   // A robot that's out walks on, and comes back just when its gate is open.
-  claim if (old @toys.robot) is some(walker)
-      and not @arcade.switches.any(switch => switch.is_open and switch.plate() == walker.plate) {
-    @toys.robot == walker.walked()
-  } else {
-    @toys.robot is none
-  }
+  claim toys.is_recalled((old @toys.robot)?.walked(), @toys.robot, @arcade.switches)
 
   // A shutter that's shorted out moves only when it's dragged, and any other always comes on.
   claim if (old @toys.squirt_gun.ticks_left) > 0 {
@@ -299,11 +299,18 @@ pub fn Trip.tick(edit self) {
       and piece.body.is_grounded == walls.is_resting(@arcade, piece.body, @gravity)
   }
 
+  spec moved = @purse.loose
   if @child.is_upright() {
     @purse.catch_within(@child.reach())
     prove every piece in @purse.loose { not piece.body.meets(@child.reach()) }
   } else if @child.somersault_left % ticks_between_spills == 0 {
     @spill()
+  }
+
+  prove if @child.is_upright() {
+    @purse.loose == moved.filter(piece => not piece.body.meets(@child.reach()))
+  } else {
+    moved.is_prefix_of(@purse.loose)
   }
 
   // What's loose now is what wasn't caught, and then any piece that has just spilled.
@@ -312,6 +319,8 @@ pub fn Trip.tick(edit self) {
   prove uncaught
       .filter(piece => piece.body.column() > @shutter_column())
       .is_prefix_of(@purse.loose.filter(piece => piece.body.column() > @shutter_column())) by {
+    prove if not @child.is_upright() { uncaught == moved }
+    prove if @child.is_upright() { uncaught == @purse.loose }
     prove uncaught.is_prefix_of(@purse.loose)
     prove @purse.loose == uncaught + @purse.loose[uncaught.size..]
     filter_join(
@@ -321,7 +330,20 @@ pub fn Trip.tick(edit self) {
     )
   }
 
+  prove every piece in @purse.loose {
+    (piece.body.meets(@child.body.area())
+        or walls.has_stepped_from(@arcade, old @purse.loose, piece))
+      and piece.body.is_grounded == walls.is_resting(@arcade, piece.body, @gravity)
+  }
+
   @purse.lose_behind(@shutter_column())
+  prove every piece in @purse.loose {
+    (piece.body.meets(@child.body.area())
+        or walls.has_stepped_from(@arcade, old @purse.loose, piece))
+      and piece.body.is_grounded == walls.is_resting(@arcade, piece.body, @gravity)
+  }
+
+  prove @toys.robot == (old @toys.robot)?.walked()
   @arcade.weigh_switches(@purse.loose, @toys.robot, @gravity)
   @toys.recall_robot(@arcade.switches)
 }

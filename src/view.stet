@@ -40,6 +40,8 @@ pub fn show(edit game: Game) {
 }
 
 fn handle_events(edit game: Game) {
+  claim if game.question is not none { game.is_held_at(old game) }
+
   if game.question is some(question) {
     answer(edit game, question)
   } else if pressed('q') {
@@ -64,6 +66,7 @@ fn answer(edit game: Game, question: Question) {
 
 fn handle_phase(edit game: Game) {
   proved require game.question is none
+  claim game.question is none
 
   match game.phase {
     :title => choose_week(edit game)
@@ -85,6 +88,7 @@ fn choose_week(edit game: Game) {
 
 fn play(edit game: Game) {
   proved require game.phase is :playing
+  claim game.question is none
 
   if pressed(' ') { game.flip() }
   if pressed_up() and game.trip.gravity is :floor { game.flip() }
