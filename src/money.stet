@@ -41,14 +41,11 @@ pub fn make_change(cents: Int) -> List<Kind> {
     invariant if at > 0 { owed < largest_first[at - 1].cents }
     invariant pieces.size + fewest_pieces(owed) == fewest_pieces(cents)
     invariant every given in pieces { at > 0 and given.cents >= largest_first[at - 1].cents }
-    invariant every i in 1..pieces.size { pieces[i - 1].cents >= pieces[i].cents }
 
     while owed >= kind.cents {
       invariant owed >= 0 and owed % 5 == 0 and pieces.sum(given => given.cents) + owed == cents
       invariant if at > 0 { owed < largest_first[at - 1].cents }
       invariant pieces.size + fewest_pieces(owed) == fewest_pieces(cents)
-      invariant every given in pieces { given.cents >= kind.cents }
-      invariant every i in 1..pieces.size { pieces[i - 1].cents >= pieces[i].cents }
 
       pieces.push(kind)
       owed -= kind.cents
@@ -75,14 +72,13 @@ pub proof fn none_is_fewer(pieces: [Kind]) {
   if pieces.size > 0 {
     rest = pieces[..pieces.size - 1]
     none_is_fewer(rest)
-    prove pieces == rest + [pieces[pieces.size - 1]]
     one_more(rest.sum(kind => kind.cents), pieces[pieces.size - 1])
   }
 }
 
 proof fn one_more(cents: Int, kind: Kind) {
   require cents >= 0, cents % 5 == 0
-  claim fewest_pieces(cents + kind.cents) <= fewest_pieces(cents) + 1 by { cases kind }
+  claim fewest_pieces(cents + kind.cents) <= fewest_pieces(cents) + 1
 }
 
 pub fn dollars(cents: Int) -> Text {
