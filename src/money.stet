@@ -32,7 +32,7 @@ pub fn make_change(cents: Int) -> List<Kind> {
   claim result.sum(kind => kind.cents) == cents
   claim every at in 1..result.size { result[at - 1].cents >= result[at].cents }
 
-  // No other pieces make the same sum with fewer.
+  // `none_is_fewer` shows that no other pieces make the same sum with fewer.
   claim result.size == fewest_pieces(cents)
 
   var pieces = List<Kind>(), owed = cents
@@ -55,6 +55,7 @@ pub fn make_change(cents: Int) -> List<Kind> {
   pieces
 }
 
+// How many pieces it takes, using as many as possible of each kind, from the largest down.
 spec fn fewest_pieces(cents: Int) -> Int {
   cents / 500
     + cents % 500 / 100

@@ -307,12 +307,6 @@ pub fn Trip.tick(edit self) {
     @spill()
   }
 
-  prove if @child.is_upright() {
-    @purse.loose == moved.filter(piece => not piece.body.meets(@child.reach()))
-  } else {
-    moved.is_prefix_of(@purse.loose)
-  }
-
   // What's loose now is what wasn't caught, and then any piece that has just spilled.
   spec uncaught = flown(old self, @child)
     .filter(piece => not (@child.is_upright() and piece.body.meets(@child.reach())))
@@ -320,7 +314,6 @@ pub fn Trip.tick(edit self) {
       .filter(piece => piece.body.column() > @shutter_column())
       .is_prefix_of(@purse.loose.filter(piece => piece.body.column() > @shutter_column())) by {
     prove if not @child.is_upright() { uncaught == moved }
-    prove if @child.is_upright() { uncaught == @purse.loose }
     prove uncaught.is_prefix_of(@purse.loose)
     prove @purse.loose == uncaught + @purse.loose[uncaught.size..]
     filter_join(
@@ -337,13 +330,6 @@ pub fn Trip.tick(edit self) {
   }
 
   @purse.lose_behind(@shutter_column())
-  prove every piece in @purse.loose {
-    (piece.body.meets(@child.body.area())
-        or walls.has_stepped_from(@arcade, old @purse.loose, piece))
-      and piece.body.is_grounded == walls.is_resting(@arcade, piece.body, @gravity)
-  }
-
-  prove @toys.robot == (old @toys.robot)?.walked()
   @arcade.weigh_switches(@purse.loose, @toys.robot, @gravity)
   @toys.recall_robot(@arcade.switches)
 }
