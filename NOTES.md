@@ -1,7 +1,7 @@
 # Notes
 
 ## Open questions about the spec
-None.
+- Should the robot's magnet work through walls? Its ticket says three cells on every side, which would reach through a shelf or a shut gate. Rules 6 and 11 forbid that, and the ticket doesn't lift them. So for now the magnet leaves a coin that has a wall in its way.
 
 ## Rules that must always hold
 1. My money never appears or vanishes: pockets, air, ground and lost behind add up to what I started the week with.
@@ -10,17 +10,21 @@ None.
 4. A switch opens when enough weight really lies on it, of money or the robot, and never otherwise. What the money is worth doesn't count.
 5. I can buy whatever the money that I brought to the counter covers, and no more, but each item only once a game.
 6. Neither I nor my money ever goes through a wall or a shut gate.
-7. Every week can be finished without losing a cent, using no toy, with change or without.
+7. Every week can be finished without losing a cent, using no toy's key, with change or without, and with the robot or without.
 8. While a gate is shut, none of my money gets beyond its plate.
 9. From when a question is asked until I say yes, my trip, my basket and what I've bought don't change, and saying no leaves them as they were.
 10. Over a game, my $10 a week always equals what I've spent, plus what never reached a counter, plus what I still have.
 11. I can use only toys that I've paid for, and only as often as they allow. None takes money through a wall, or opens a switch that lacks the weight.
+12. The magnet takes only coins, from three cells at most, and only while I have the robot with me. Without the robot, it changes nothing about a trip.
 
 ## Other rules that a player would notice
 - Every flip, in either direction, starts a somersault of 0.75 seconds. The child is upright when it ends, even if that's on the ceiling.
 - A flip during a somersault starts it again, and spills another piece at once.
 - An upside-down child catches nothing. An upright one catches whatever is within one cell.
-- Pieces that are caught at the same moment are pocketed in the order that they spilled.
+- While the robot is with an upright child, its magnet also catches coins from three cells on every side, corners included. It needs no key and never runs out. It's off while the robot is out at a gate, and works again in the tick after it comes back.
+- The magnet leaves a coin that's at rest on a shut gate's belt or plate, or in its slot.
+- The magnet needs a clear way: the coin has to get to the child in three steps of one cell, straight or diagonal, each toward the child. It can round a corner, but not enter a wall or a shut gate, or slip between two corners.
+- Pieces that are caught at the same moment, by magnet or by hand, are pocketed in the order that they spilled.
 - A shut gate ends one cell short of its belt. Money passes through that slot, and the child can't. The belt moves what's in the slot, whichever way gravity pulls.
 - A shut switch has a backstop, a thin gray line from floor to ceiling in the column just after its plate. It stops money as any wall does, and goes when the gate opens. Touching it puts no weight on the plate. A bill may flutter back from it.
 - An open switch stays open when the weight comes off, so the player can take the money back, and a gate never shuts on the child.
@@ -32,7 +36,7 @@ None.
 - When "Next out" doesn't fit, it ends by saying how many more pieces there are.
 - Restarting a week, even from its shop, brings back the pockets, toys and uses that it began with, and keeps what was bought in earlier weeks.
 - A game started from the title, at any week, has $10 and no items. Nothing is saved between runs.
-- Later shops show a bought item as owned, and Enter does nothing to it. A toy's description gives its key and what it does. The other five items are keepsakes.
+- Later shops show a bought item as owned, and Enter does nothing to it. A toy's description gives its key and what it does, and the robot's mentions its magnet. The other five items are keepsakes.
 - A toy works from the week after it's paid for. Its key works only during play, while the child is upright and that toy isn't at work. Otherwise it does nothing, and uses nothing up. A flip doesn't stop a toy, and a pause stops its clock.
 - Each toy can be seen working. The line under the money shows the toys, their keys and the uses left, and is blank until there's a toy.
 - The yo-yo works three times a trip, for two seconds. Every loose piece to the left of the child's leftmost column, once the child has moved in that tick, goes forward one column, even from a belt or a plate. It falls, meets walls and is caught as usual. Once it's level with the child, or the time is up, it goes on from that speed by the usual rules. With nothing behind, it still costs a use.
