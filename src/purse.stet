@@ -1,7 +1,7 @@
 // Keeps track of where every piece of the child's money is. Only this module can move a piece
 // from one place to another.
 import ./money { Kind, Loose }
-import ./space { Area, Body }
+import ./space { Body }
 
 pub type Purse {
   pub readonly starting_cents: Int,
@@ -65,19 +65,19 @@ pub fn Purse.spill(edit self, launch: fn(Kind) -> Body) {
   @loose.push(Loose { kind, body: launch(kind) })
 }
 
-// Pockets every loose piece that's within `reach`.
-pub fn Purse.catch_within(edit self, reach: Area) {
+// Pockets every loose piece that `is_caught` picks.
+pub fn Purse.catch_where(edit self, is_caught: fn(Loose) -> Bool) {
   // What's caught goes on top of what was there.
   claim @pockets.size >= (old @pockets).size and @pockets[..(old @pockets).size] == old @pockets
   claim @starting_cents == old @starting_cents
 
-  // Just the pieces within reach are caught, and they're pocketed in the order that they spilled.
+  // Just those pieces are caught, and they're pocketed in the order that they spilled.
   claim @pockets
-    == old @pockets + (old @loose).filter(piece => piece.body.meets(reach)).map(piece => piece.kind)
-  claim @loose == (old @loose).filter(piece => not piece.body.meets(reach))
+    == old @pockets + (old @loose).filter(piece => is_caught(piece)).map(piece => piece.kind)
+  claim @loose == (old @loose).filter(piece => not is_caught(piece))
   claim @lost == old @lost
 
-  caught = take_where(edit @loose, piece => reach.overlaps(piece.body.area()))
+  caught = take_where(edit @loose, is_caught)
   @pockets.append(caught)
 }
 

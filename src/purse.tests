@@ -1,5 +1,11 @@
+import ./space { Area }
+
 fn Purse.spill_at(edit self, column: Int, is_grounded: Bool = false) {
   @spill(_ => Body { x: space.middle_of(column), y: 0, is_grounded })
+}
+
+fn Purse.catch_within(edit self, reach: Area) {
+  @catch_where(piece => reach.overlaps(piece.body.area()))
 }
 
 test "a piece that's caught again is the next to spill" {

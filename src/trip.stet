@@ -301,7 +301,7 @@ pub fn Trip.tick(edit self) {
 
   spec moved = @purse.loose
   if @child.is_upright() {
-    @purse.catch_within(@child.reach())
+    @purse.catch_where(piece => @child.reach().overlaps(piece.body.area()))
     prove every piece in @purse.loose { not piece.body.meets(@child.reach()) }
   } else if @child.somersault_left % ticks_between_spills == 0 {
     @spill()
