@@ -41,12 +41,12 @@ pub fn Child.is_upright(self) -> Bool {
   @somersault_left == 0
 }
 
-// The cells where the child can catch money, which go one past the body on every side.
+// The cells where the child can catch money by hand, which go one past the body on every side.
 pub fn Child.reach(self) -> Area {
   claim result.column == @body.column() - 1 and result.width == @body.width + 2
   claim result.row == @body.row() - 1 and result.height == @body.height + 2
 
-  Area { ..@body.area().shifted(-1, -1), width: size + 2, height: size + 2 }
+  @body.area().grown(1)
 }
 
 pub fn Child.start_somersault(edit self) { @somersault_left = somersault_ticks }

@@ -26,6 +26,11 @@ pub fn Area.shifted(self, columns: Int, down: Int) -> Area {
   Area { ..self, column: @column + columns, row: @row + down }
 }
 
+// Returns the area with this many more cells on every side.
+pub fn Area.grown(self, cells: Size) -> Area {
+  Area { ..@shifted(-cells, -cells), width: @width + 2 * cells, height: @height + 2 * cells }
+}
+
 pub fn Area.overlaps(self, other: Area) -> Bool {
   @column < other.right()
     and other.column < @right()

@@ -58,6 +58,11 @@ pub fn Switch.belt(self) -> Area {
   Area { column: start, row: @side.nearest_row, width: @plate().column - start }
 }
 
+// Whether the gate is shut, and the piece is at rest on its belt or its plate.
+pub fn Switch.is_fed_by(self, piece: Loose) -> Bool {
+  not @is_open and (piece.body.rests_in(@belt()) or piece.body.rests_in(@plate()))
+}
+
 // Whether the gate is shut, and a child of three cells each way has their middle column on its
 // belt.
 pub spec fn stands_on_belt(switch: Switch, child: Body, gravity: Side) -> Bool {

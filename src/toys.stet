@@ -71,12 +71,14 @@ pub fn Toybox.is_at_work(self, toy: Toy) -> Bool {
   if @timer(toy) is some(timer) { timer.is_running() } else { @robot is not none }
 }
 
+pub fn Toybox.has_robot_at_hand(self) -> Bool { @owned.has(:robot) and @robot is none }
+
 pub fn Toybox.throw_yo_yo(edit self) { @yo_yo.start(yo_yo_ticks) }
 
 pub fn Toybox.squirt(edit self) { @squirt_gun.start(squirt_gun_ticks) }
 
 pub fn Toybox.send_robot(edit self, start: Robot) {
-  if @owned.has(:robot) and @robot is none { @robot = start }
+  if @has_robot_at_hand() { @robot = start }
 }
 
 // Whether `after` is `before`, taken back if and only if its gate is open.

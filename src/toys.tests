@@ -65,8 +65,8 @@ test "a cabinet stops a bill that the yo-yo pulls" {
 
 test "the yo-yo pulls from a belt or a plate, and leaves what's ahead of the child alone" {
   // The belt ends in column 128, and the plate in 131.
-  var trip =
-    midway(Arcade { ..one_cabinet, switches: [Switch(120, :floor, 0)] }, [:dime, each(Kind.all)])
+  layout = Arcade { ..one_cabinet, switches: [Switch(120, :floor, 0)] }
+  var trip = midway(layout, [:dime, each(Kind.all)], owned: [:yo_yo])
   start = each(115, 129)
   lay_down(edit trip, start)
   lay_down(edit trip, 160)

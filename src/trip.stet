@@ -2,6 +2,7 @@
 import ./arcade { Arcade }
 import ./child { Child, Stride }
 import ./flight
+import ./magnet
 import ./money { Kind, Loose }
 import ./purse { Purse }
 import ./robot
@@ -301,7 +302,12 @@ pub fn Trip.tick(edit self) {
 
   spec moved = @purse.loose
   if @child.is_upright() {
-    @purse.catch_where(piece => @child.reach().overlaps(piece.body.area()))
+    has_magnet = @toys.has_robot_at_hand()
+    @purse.catch_where(piece => {
+      @child.reach().overlaps(piece.body.area())
+        or (has_magnet and magnet.attracts(piece, @child.body.area(), @arcade))
+    })
+
     prove every piece in @purse.loose { not piece.body.meets(@child.reach()) }
   } else if @child.somersault_left % ticks_between_spills == 0 {
     @spill()

@@ -19,13 +19,29 @@ pub fn near_counter(starting_cents: Int, cents: Int) -> Trip {
   trip
 }
 
-// Returns a trip whose child owns everything and stands on the floor in columns 147 to 149, with
-// the shutter `lead` columns behind.
-pub fn midway(take place: Arcade, take pockets: List<Kind> = [], lead: Int = 36) -> Trip {
-  var trip = Trip.new(place, pockets, Item.all)
+// Returns a trip whose child stands on the floor in columns 147 to 149, with the shutter `lead`
+// columns behind. The child owns everything, unless `owned` says otherwise.
+pub fn midway(
+  take place: Arcade,
+  take pockets: List<Kind> = [],
+  lead: Int = 36,
+  owned: [Item] = Item.all,
+) -> Trip {
+  var trip = Trip.new(place, pockets, owned)
   trip.child = Child.new(147)
   trip.shutter_x = trip.child.body.x - lead * space.cell
   trip
+}
+
+// Puts the child on the floor, with their leftmost column here and the shutter far behind.
+pub fn stand_at(edit trip: Trip, column: Int) {
+  trip.child = Child.new(column)
+  trip.shutter_x = trip.child.body.x - longest_lead
+}
+
+// Lets go of the last piece that was pocketed in the middle of this cell.
+pub fn let_go(edit trip: Trip, column: Int, row: Int) {
+  trip.purse.spill(_ => Body { x: space.middle_of(column), y: space.middle_of(row) })
 }
 
 // Lays the last piece that was pocketed on the floor or the ceiling.
@@ -176,8 +192,8 @@ test "doubling back saves the bill" {
 }
 
 // Returns an upright child who's well clear of the floor and the ceiling.
-fn in_mid_air(take pockets: List<Kind>) -> Trip {
-  var trip = Trip.new(empty, pockets)
+fn in_mid_air(take pockets: List<Kind>, take owned: List<Item> = []) -> Trip {
+  var trip = Trip.new(empty, pockets, owned)
   while trip.child.body.row() > 6 { trip.child.tick(:ceiling, empty) }
   trip
 }
@@ -199,8 +215,49 @@ test "an upright child catches what's within one cell on any side, and nothing f
   expect (trip.purse.pockets == [:dime]) == (across.abs() <= 2 and down.abs() <= 2)
 }
 
+test "the robot's magnet catches coins from three cells on any side, and bills still from one" {
+  (kind, cells) = each(
+    (Kind.dime, 3),
+    (Kind.nickel, 3),
+    (Kind.quarter, 3),
+    (Kind.half_dollar, 3),
+    (Kind.one_dollar, 1),
+    (Kind.five_dollars, 1),
+  )
+
+  for across in -5..=5 {
+    for down in -5..=5 {
+      var trip = in_mid_air([kind], [:robot])
+      trip.place(across, down)
+      trip.tick()
+      expect (trip.purse.pockets == [kind]) == (max(across.abs(), down.abs()) <= 1 + cells)
+    }
+  }
+}
+
+test "no other item has a magnet" {
+  var trip = in_mid_air([:dime], Item.all.filter(item => item != :robot))
+  trip.place(3, 0)
+  trip.tick()
+  expect trip.purse.pockets.is_empty()
+}
+
+test "the magnet does nothing in a somersault, and works in the tick when that ends" {
+  var trip = in_mid_air([:dime, :quarter], [:robot])
+  trip.child.start_somersault()
+  for _ in 0..13 { trip.child.tick(:ceiling, empty) }
+  trip.place(-3, 0)
+  trip.tick()
+  expect not trip.child.is_upright() and trip.purse.pockets == [:dime]
+  expect trip.purse.loose[0].body.column() == trip.child.body.column() - 2
+
+  trip.place(4, 0)
+  trip.tick()
+  expect trip.child.is_upright() and trip.purse.pockets == [:quarter, :dime]
+}
+
 test "an upside-down child catches nothing, however near" {
-  var trip = in_mid_air([:dime])
+  var trip = in_mid_air([:dime], copy Item.all[..each(0, 8)])
   trip.child.start_somersault()
   trip.place(each(-2..=2), each(-2..=2))
   trip.tick()

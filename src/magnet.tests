@@ -1,0 +1,143 @@
+import ./arcade { cabinet, shelf }
+import ./money { Kind }
+import ./space
+import ./switches { Switch }
+import ./trip { Trip, lay_down, let_go, midway, stand_at }
+import ./weeks { Week }
+
+const one_cabinet = Arcade { obstacles: [cabinet(150, 5)], shop_column: 300 }
+
+fn wait(edit trip: Trip, ticks: Int) {
+  for _ in 0..ticks { trip.tick() }
+}
+
+test "a dime 12 columns ahead is caught in the 19th tick, or the 25th without the robot" {
+  has_robot = each(true, false)
+  var trip = Trip.new(each(Week.all).arcade(), [:dime], if has_robot { [:robot] } else { [] })
+  lay_down(edit trip, trip.child.body.column() + 12)
+  wait(edit trip, if has_robot { 18 } else { 24 })
+  expect trip.purse.pockets.is_empty()
+  trip.tick()
+  expect trip.purse.pockets == [:dime]
+}
+
+test "a falling coin is caught three rows above the child, and one four columns left lands" {
+  var trip = midway(one_cabinet, [:dime, :nickel])
+  let_go(edit trip, 147 - 3, 0)
+  let_go(edit trip, 147 - 4, 0)
+
+  // This child is too far away to disturb the fall.
+  var unhindered = copy trip
+  stand_at(edit unhindered, 110)
+  while unhindered.purse.loose[0].body.row() < 12 - 3 {
+    expect trip.purse.pockets.is_empty()
+    trip.tick()
+    unhindered.tick()
+  }
+
+  expect trip.purse.pockets == [:nickel]
+  wait(edit trip, 40)
+  expect trip.purse.pockets == [:nickel] and trip.purse.tally().on_ground == 10
+}
+
+// Returns a child who owns the robot, and stands against this gate of week 2, which is shut.
+fn against_gate(index: Int, take pockets: List<Kind>) -> Trip {
+  layout = Week.second.arcade()
+  var trip = Trip.new(layout, pockets, [:robot])
+  stand_at(edit trip, layout.switches[index].gate_column - 3)
+  trip
+}
+
+test "the magnet leaves a coin on a shut gate's belt, which is caught from one cell" {
+  var trip = against_gate(0, [:quarter])
+  lay_down(edit trip, trip.child.body.column() - 6)
+  wait(edit trip, 4)
+  expect trip.purse.loose.map(piece => piece.body.column()) == [trip.child.body.column() - 2]
+  trip.tick()
+  expect trip.purse.pockets == [:quarter]
+}
+
+test "two taps at a gate still feed it, and the coins are picked up beyond it" {
+  var trip = against_gate(0, [:dime, :quarter, :half_dollar])
+  trip.flip()
+  trip.flip()
+  while not trip.arcade.switches[0].is_open {
+    expect trip.ending() is none and (trip.ticks < 10 or trip.purse.pockets.is_empty())
+    trip.tick()
+  }
+
+  wait(edit trip, 30)
+  expect trip.purse.tally().in_pockets == 85
+}
+
+test "a dime that falls by a gate is caught in the air, unless the robot is out" {
+  var trip = against_gate(2, [:dime])
+  is_out = each(true, false)
+  if is_out { trip.use_toy(:robot) }
+  let_go(edit trip, trip.child.body.column() - 2, 0)
+  var last = trip.purse.loose[0].body
+  while trip.purse.pockets.is_empty() {
+    last = trip.purse.loose[0].body
+    trip.tick()
+  }
+
+  expect last.column() == trip.child.body.column() - 2
+  expect last.row() == (if is_out { 14 } else { 8 }) and last.is_grounded == is_out
+}
+
+test "once a gate has opened, a quarter on its plate is caught from three columns" {
+  var trip = against_gate(2, [:quarter])
+  trip.use_toy(:robot)
+  lay_down(edit trip, 409)
+  while trip.child.body.column() + 2 < 409 - 3 {
+    expect trip.purse.pockets.is_empty() and trip.ending() is none
+    trip.tick()
+  }
+
+  expect trip.arcade.switches[2].is_open and trip.purse.pockets == [:quarter]
+}
+
+test "the magnet works again in the tick after the robot comes back" {
+  // The belt begins under the child, so the dime lies on the open floor.
+  layout = Arcade { switches: [Switch(150, :floor, 20, belt_lead: 3)], shop_column: 300 }
+  var trip = midway(layout, [:dime])
+  trip.use_toy(:robot)
+  lay_down(edit trip, 147 - 2)
+  while trip.toys.robot is not none { trip.tick() }
+  expect trip.purse.pockets.is_empty()
+  trip.tick()
+  expect trip.purse.pockets == [:dime]
+}
+
+test "the magnet takes no coin through a shelf" {
+  layout = Arcade { ..one_cabinet, obstacles: [cabinet(150, 5), shelf(140, each(10, 11), 10)] }
+  var trip = midway(layout, [:quarter])
+  let_go(edit trip, each(144..150), 0)
+  wait(edit trip, 40)
+  expect trip.purse.pockets.is_empty() and trip.purse.tally().on_ground == 25
+}
+
+test "the magnet takes no coin through a shut gate, so one that falls behind it feeds it" {
+  var trip = against_gate(0, [:quarter])
+  let_go(edit trip, trip.child.body.column() + 2 + 3, 0)
+  wait(edit trip, 40)
+  expect trip.arcade.switches[0].load(trip.purse.loose, none, :floor) == 6
+}
+
+test "a coin comes around a cabinet's corner, but not through it" {
+  (height, column, is_caught) =
+    each((5, 150, true), (5, 151, false), (4, 151, true), (4, 152, false), (3, 152, true))
+
+  var trip = midway(Arcade { ..one_cabinet, obstacles: [cabinet(150, height)] }, [:dime])
+  let_go(edit trip, column, space.rows - height - 1)
+  trip.tick()
+  expect (trip.purse.pockets == [:dime]) == is_caught
+}
+
+test "the magnet takes no coin between two corners" {
+  layout = Arcade { ..one_cabinet, obstacles: [cabinet(150, 4), shelf(140, 10, 10)] }
+  var trip = midway(layout, [:dime])
+  let_go(edit trip, 150, 10)
+  trip.tick()
+  expect trip.purse.pockets.is_empty()
+}
