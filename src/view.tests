@@ -5,7 +5,7 @@ import ./money
 import ./shop { Item }
 import ./space { Side }
 import ./switches { Switch }
-import ./trip { Trip, midway, near_counter }
+import ./trip { Trip, lay_down, midway, near_counter }
 
 // A Session runs the view with no terminal.
 type Player {
@@ -600,6 +600,61 @@ test "a toy's description gives its key, and it's listed from the week after it'
   expect player.screen().contains("Key {key}, ") and player.screen().contains(item.blurb)
   player.press("n")
   expect player.screen().lines()[20].contains("Toys  [{key}] {item.title}: ")
+}
+
+// Returns a player who stands against a cabinet. The pieces have spilled in this order, and each
+// lies that many columns to the left.
+fn with_money_behind(pieces: [(money.Kind, Int)], owned: [Item]) -> Player {
+  layout = Arcade { obstacles: [cabinet(150, 5)], shop_column: 300 }
+  var trip = midway(layout, pieces.reversed().map(piece => piece.0), owned: owned)
+  for (_, columns) in pieces { lay_down(edit trip, 147 - columns) }
+  var player = setting_off()
+  replace_trip(edit player.game, trip)
+  player
+}
+
+test "the magnet's catch shows in the green sum, and it leaves a bill and a coin that's too far" {
+  has_robot = each(true, false)
+  owned: List<Item> = if has_robot { [:robot] } else { [] }
+  var player = with_money_behind([(:one_dollar, 2), (:quarter, 3), (:dime, 4)], owned)
+  player.wait(1)
+  expect player.screen().contains("+$0.25") == has_robot
+  player.wait(20)
+  expect player.game.trip.purse.loose.map(piece => piece.kind.cents)
+    == if has_robot { [100, 10] } else { [100, 25, 10] }
+}
+
+test "what the magnet and the hand catch in one tick is pocketed in the order that it spilled" {
+  var player = with_money_behind([(:quarter, 3), (:one_dollar, 1), (:dime, 2)], [:robot])
+  player.wait(1)
+  expect player.screen().contains("Next out • 10¢ 2g   $ $1 1g    © 25¢ 6g")
+}
+
+// Sets off, and returns from how many columns away a dime on the floor ahead is caught.
+fn Player.catching_distance(edit self) -> Int {
+  @press("\r")
+  var trip = @game.trip
+  while trip.purse.pockets.last() != :dime { lay_down(edit trip, 0) }
+  lay_down(edit trip, 42)
+  replace_trip(edit @game, trip)
+  while @game.recent_catch is none { @wait(1) }
+  42 - (@game.trip.child.body.column() + 2)
+}
+
+test "the magnet works from the week after the robot is paid for, and not if it's put back by R" {
+  var player = setting_off()
+  player.go_to_counter(1000)
+  player.choose(:robot)
+  expect player.screen().contains("[x] Tin robot")
+  (keys, columns) = each(("n", 3), ("ry", 1))
+  player.press(keys)
+  expect player.catching_distance() == columns
+}
+
+test "a new game has no magnet, after one in which the robot was owned" {
+  var player = after_buying_everything()
+  player.press("\r{each(1..=4)}")
+  expect player.catching_distance() == 1
 }
 
 test "change of $29.90 makes 30 pieces, and Next out accounts for them all" {
