@@ -7,7 +7,7 @@ pub table Item | title: Str      | cents: Int | blurb: Str {
   comic        | "Comic"         | 200        | "Just as good upside down."
   yo_yo        | "Yo-yo"         | 350        | "Key 1, three times a trip: pulls in the money behind you for two seconds."
   squirt_gun   | "Squirt gun"    | 525        | "Key 2, twice a trip: shorts out the shutter, which stops for four seconds."
-  robot        | "Tin robot"     | 750        | "Key 3, when you stand on a shut gate's belt: puts its 20g on the plate."
+  robot        | "Tin robot"     | 750        | "Its magnet picks up coins. Key 3, on a shut gate's belt: 20g on the plate."
   kite         | "Dragon kite"   | 1000       | "Costs a whole week's pocket money."
 }
 

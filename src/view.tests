@@ -602,6 +602,15 @@ test "a toy's description gives its key, and it's listed from the week after it'
   expect player.screen().lines()[20].contains("Toys  [{key}] {item.title}: ")
 }
 
+test "the robot's description mentions its magnet and its key, with a margin on each side" {
+  var player = setting_off()
+  player.go_to_counter(1000)
+  player.choose(:robot)
+  line = player.screen().lines()[17]
+  expect line.contains("magnet") and line.contains("Key 3")
+  expect line.trim() == Item.robot.blurb and line.trim().char_count() <= 80 - 2 * 3
+}
+
 // Returns a player who stands against a cabinet. The pieces have spilled in this order, and each
 // lies that many columns to the left.
 fn with_money_behind(pieces: [(money.Kind, Int)], owned: [Item]) -> Player {
