@@ -1,9 +1,10 @@
 // These tests play each week through, as an expert, a beginner and at random.
 import ./bot { Key, beginner_keys }
 import ./money
+import ./shop { Item }
 import ./trip { Trip }
 
-const beam_width = 150
+const beam_width = 300
 
 fn promise(attempt: Trip) -> Int {
   x = attempt.child.body.x
@@ -17,8 +18,9 @@ data Route { keys: List<Key>, trip: Trip }
 
 // Searches for keys that bring every cent to the counter, keeping the best few attempts each time.
 // They never empty the pockets, so they wouldn't disturb any change at the bottom.
-fn perfect_route(week: Week) -> List<Key>? {
-  var attempts: List<Route> = [Route { keys: [], trip: Trip.new(week.arcade(), pocket_money) }]
+fn perfect_route(week: Week, owned: [Item]) -> List<Key>? {
+  start = Trip.new(week.arcade(), pocket_money, owned)
+  var attempts: List<Route> = [Route { keys: [], trip: start }]
   while not attempts.is_empty() {
     var longer = List<Route>()
     for attempt in attempts {
@@ -51,21 +53,29 @@ fn perfect_route(week: Week) -> List<Key>? {
   none
 }
 
-test "every week can be finished without losing a cent or using a toy, with any change or none" {
-  set_time_limit(120s)
-  week = each(Week.all)
-  keys = perfect_route(week) else panic("there's no route")
+fn expect_no_cent_need_be_lost(week: Week, owned: [Item]) {
+  keys = perfect_route(week, owned) else panic("there's no route")
 
   // The most change that there can be is $10 from each earlier week.
   for change in 0..=1000 * Int(week) by 5 {
-    var attempt = Trip.new(week.arcade(), money.make_change(change) + pocket_money)
+    var attempt = Trip.new(week.arcade(), money.make_change(change) + pocket_money, owned)
     for key in keys { bot.play(edit attempt, key) }
     expect attempt.ending() == :at_counter and attempt.purse.tally().in_pockets == change + 1000
   }
 }
 
-fn beginner_plays(week: Week) -> Trip {
-  var attempt = Trip.new(week.arcade(), pocket_money)
+test "every week can be finished without losing a cent or using a toy, with any change or none" {
+  set_time_limit(120s)
+  expect_no_cent_need_be_lost(each(Week.all), [])
+}
+
+test "with the robot's magnet, every week can still be finished without losing a cent" {
+  set_time_limit(120s)
+  expect_no_cent_need_be_lost(each(Week.all), [:robot])
+}
+
+fn beginner_plays(week: Week, owned: [Item]) -> Trip {
+  var attempt = Trip.new(week.arcade(), pocket_money, owned)
   while attempt.ending() is none {
     for key in beginner_keys(attempt) { bot.play(edit attempt, key) }
   }
@@ -73,8 +83,8 @@ fn beginner_plays(week: Week) -> Trip {
   attempt
 }
 
-test "a beginner gets through every week, with some of the money" {
-  attempt = beginner_plays(each(Week.all))
+test "a beginner gets through every week, with some of the money, with the robot or without" {
+  attempt = beginner_plays(each(Week.all), if each(false, true) { [:robot] } else { [] })
   expect attempt.ending() == :at_counter and 0 < attempt.purse.tally().in_pockets < 1000
 }
 
