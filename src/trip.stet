@@ -208,6 +208,26 @@ spec fn flown(trip: Trip, moved: Child) -> List<Loose> {
   })
 }
 
+// Whether the next tick catches a piece that has flown to here, by hand or by magnet. `moved` is
+// the child after that tick.
+spec fn is_caught(trip: Trip, moved: Child, piece: Loose) -> Bool {
+  has_robot = trip.toys.owned.has(:robot) and trip.toys.robot is none
+  moved.somersault_left == 0
+    and (piece.body.meets(moved.reach())
+      or (has_robot and magnet.is_attracted(piece, moved.body.area(), trip.arcade)))
+}
+
+// Whatever is caught from beyond one cell is a coin within three, with no wall in its way, and the
+// robot is with the child.
+pub proof fn magnet_keeps_its_limits(trip: Trip, moved: Child, piece: Loose) {
+  require is_caught(trip, moved, piece), not piece.body.meets(moved.reach())
+  claim piece.kind.cents < 100
+  claim -3 <= piece.body.column() - moved.body.column() < child.size + 3
+  claim -3 <= piece.body.row() - moved.body.row() < child.size + 3
+  claim walls.can_get_to(trip.arcade, piece.body.column(), piece.body.row(), moved.body.area(), 3)
+  claim trip.toys.owned.has(:robot) and trip.toys.robot is none
+}
+
 pub fn Trip.tick(edit self) {
   // A somersault always comes to an end, and then the child stays upright.
   claim @child.somersault_left == max(old @child.somersault_left - 1, 0)
@@ -223,24 +243,24 @@ pub fn Trip.tick(edit self) {
     (@purse.pockets.size < (old @purse.pockets).size) == (@child.somersault_left is 5 | 10)
   }
 
-  // Nothing stays loose within an upright child's reach, or where the shutter has been.
+  // Nothing stays loose within reach of an upright child or the magnet, or where the shutter has
+  // been.
   claim every piece in @purse.loose {
-    not (@child.is_upright() and piece.body.meets(@child.reach()))
-      and piece.body.column() > @shutter_column()
+    not is_caught(old self, @child, piece) and piece.body.column() > @shutter_column()
   }
 
-  // An upright child catches just what has flown within reach, in the order that it spilled.
+  // An upright child catches just what has flown within that reach, in the order that it spilled.
   claim if @child.is_upright() {
     @purse.pockets
       == old @purse.pockets
         + flown(old self, @child)
-          .filter(piece => piece.body.meets(@child.reach()))
+          .filter(piece => is_caught(old self, @child, piece))
           .map(piece => piece.kind)
   }
 
   // Every other piece stays loose, where its own flight took it, until the shutter reaches it.
   claim flown(old self, @child)
-    .filter(piece => not (@child.is_upright() and piece.body.meets(@child.reach())))
+    .filter(piece => not is_caught(old self, @child, piece))
     .filter(piece => piece.body.column() > @shutter_column())
     .is_prefix_of(@purse.loose)
 
@@ -302,20 +322,19 @@ pub fn Trip.tick(edit self) {
 
   spec moved = @purse.loose
   if @child.is_upright() {
-    has_magnet = @toys.has_robot_at_hand()
-    @purse.catch_where(piece => {
-      @child.reach().overlaps(piece.body.area())
-        or (has_magnet and magnet.attracts(piece, @child.body.area(), @arcade))
-    })
+    prove every piece in moved {
+      is_caught(self, @child, piece) == is_caught(old self, @child, piece)
+    }
 
-    prove every piece in @purse.loose { not piece.body.meets(@child.reach()) }
+    @catch_nearby()
+    prove @purse.loose == moved.filter(piece => not is_caught(old self, @child, piece))
+    prove every piece in @purse.loose { not is_caught(old self, @child, piece) }
   } else if @child.somersault_left % ticks_between_spills == 0 {
     @spill()
   }
 
   // What's loose now is what wasn't caught, and then any piece that has just spilled.
-  spec uncaught = flown(old self, @child)
-    .filter(piece => not (@child.is_upright() and piece.body.meets(@child.reach())))
+  spec uncaught = flown(old self, @child).filter(piece => not is_caught(old self, @child, piece))
   prove uncaught
       .filter(piece => piece.body.column() > @shutter_column())
       .is_prefix_of(@purse.loose.filter(piece => piece.body.column() > @shutter_column())) by {
@@ -338,6 +357,22 @@ pub fn Trip.tick(edit self) {
   @purse.lose_behind(@shutter_column())
   @arcade.weigh_switches(@purse.loose, @toys.robot, @gravity)
   @toys.recall_robot(@arcade.switches)
+}
+
+fn Trip.catch_nearby(edit self) {
+  proved require @child.is_upright()
+  claim @purse.pockets
+    == old @purse.pockets
+      + (old @purse.loose)
+        .filter(piece => is_caught(old self, @child, piece))
+        .map(piece => piece.kind)
+  claim @purse.loose == (old @purse.loose).filter(piece => not is_caught(old self, @child, piece))
+
+  has_magnet = @toys.has_robot_at_hand()
+  @purse.catch_where(piece => {
+    @child.reach().overlaps(piece.body.area())
+      or (has_magnet and magnet.attracts(piece, @child.body.area(), @arcade))
+  })
 }
 
 fn Trip.spill(edit self) {

@@ -2,7 +2,7 @@
 // nothing with the code that stops a body, so that a slip there can't change them too.
 import ./arcade { Arcade }
 import ./money { Loose }
-import ./space { Body, Side, cell }
+import ./space { Area, Body, Side, cell }
 
 pub spec fn is_solid(layout: Arcade, column: Int, row: Int) -> Bool {
   not (0 <= row < space.rows)
@@ -40,6 +40,18 @@ pub spec fn is_clear_step(layout: Arcade, from: Body, to: Body) -> Bool {
 pub spec fn has_stepped_from(layout: Arcade, before: [Loose], piece: Loose) -> Bool {
   any earlier in before {
     earlier.kind == piece.kind and is_clear_step(layout, earlier.body, piece.body)
+  }
+}
+
+// Whether a piece in this cell could get into `goal` in this many steps, with no wall in its way.
+pub spec fn can_get_to(layout: Arcade, column: Int, row: Int, goal: Area, steps: Int) -> Bool {
+  if goal.has_cell(column, row) { return true }
+  steps > 0 and any across in -1..=1 {
+    any down in -1..=1 {
+      not is_solid(layout, column + across, row + down)
+        and not (is_solid(layout, column + across, row) and is_solid(layout, column, row + down))
+        and can_get_to(layout, column + across, row + down, goal, steps - 1)
+    }
   }
 }
 
