@@ -21,6 +21,7 @@ pub spec fn is_attracted(piece: Loose, child: Area, layout: Arcade) -> Bool {
     )
 }
 
+// What `has_way_in` should find, said a cell at a time.
 spec fn comes_in(column: Int, row: Int, child: Area, layout: Arcade, steps: Int) -> Bool {
   // It's never from further away than that, or through a wall.
   claim if result {
@@ -33,9 +34,7 @@ spec fn comes_in(column: Int, row: Int, child: Area, layout: Arcade, steps: Int)
   if child.has_cell(column, row) { return true }
   if steps <= 0 { return false }
   next_column = nearer(column, child.column, child.width)
-
   next_row = nearer(row, child.row, child.height)
-
   can_go_across = not walls.is_solid(layout, next_column, row)
   can_go_down = not walls.is_solid(layout, column, next_row)
   can_go_both = (can_go_across or can_go_down) and not walls.is_solid(layout, next_column, next_row)
