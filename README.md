@@ -29,18 +29,24 @@ It needs a terminal of at least 80 by 24.
 
 ## What's proved
 - **Money.** The money in pockets, in the air, on the ground and lost always adds up to the week's starting sum.
-- **From week to week.** Every week, and every restart of it, begins with the last shop's change in the pockets and the usual $10 on top. The change is exact, in the fewest pieces, with the largest at the bottom. A game started from the title has no change and no items. Over the weeks that are done, $10 a week equals what was spent, plus what never reached a counter, plus the change. The totals that the last screen works out are only tested.
-- **Toys.** A trip has just the toys that were paid for in earlier weeks, and starts with three uses of the yo-yo, two of the squirt gun and the robot at hand. Using one of the first two spends a use just when there's one left, that toy is idle and the child is upright. It then works for 40 or 80 ticks, whatever else is done. While the yo-yo works, a piece to the child's left goes forward a column a tick unless there's a wall there. While the squirt gun works, the shutter moves only when it's dragged, and at any other time it comes on. The robot sets off just when it's at hand and an upright child stands on a shut gate's belt, and comes back just when that gate opens. The rules below hold with toys too.
-- **Spilling.** The piece that spills is always the last that was pocketed. While there's money, a flip spills a piece at once, and two more if its somersault runs to the end. Nothing leaves the pockets of an upright child, whatever is done during the trip.
-- **Catching and losing.** An upside-down child catches nothing. An upright one catches just the pieces within one cell and the coins that the magnet draws, and pockets them in the order that they spilled. Every other piece that's loose stays loose until the shutter reaches it, and no longer.
-- **The magnet.** It works in just those ticks that begin with the robot owned and not out at a gate. It takes only coins, from three cells at most, and only if they could get to the child in three steps without entering a wall or slipping between two corners. It leaves any that's at rest on a shut gate's belt or plate, and takes every other coin within three cells that has only open space between it and the child.
-- **Switches.** At each tick, a shut switch opens if and only if the pieces at rest on its plate, and the robot if it's there, weigh enough, with gravity pressing them onto it. A piece counts as at rest just when it's neither rising nor falling, and the next cell toward gravity is solid. Nothing but a tick changes a switch.
-- **Walls.** Neither the child nor a piece is ever in a wall, a shut gate or its backstop, jumps a cell, or slips between two corners. A spilled piece starts inside the child. Money can pass a shut gate by the slot along its belt, but never gets beyond its plate, and the child never gets past the gate. A game in which nothing moved would meet all of these, and movement itself is only tested.
-- **The end of a trip.** The shop opens just when the child touches the counter upright. Otherwise the child is shut in just when the shutter reaches them. The shutter is never more than 36 columns behind.
+- **From week to week.** Starting or restarting a week puts the last shop's change in the pockets, and the usual $10 on top. The change is exact, in the fewest pieces, with the largest at the bottom. A game started from the title has no change and no items. Over the weeks that are done, $10 a week equals what was spent, plus what never reached a counter, plus the change. The totals that the last screen works out are only tested.
+- **Spilling.** The piece that spills is always the last that was pocketed. While there's money, a flip spills a piece at once, and two more if its somersault runs to the end. Nothing leaves the pockets of an upright child.
+- **Catching and losing.** An upside-down child catches nothing. An upright one catches the pieces within one cell, the coins that the magnet draws, and nothing else. Pieces that are caught together are pocketed in the order that they spilled. A loose piece is lost when the shutter reaches it, and not before.
+- **Switches.** A shut switch opens when there's enough weight on its plate, and never otherwise. That weight is the pieces at rest there, and the robot if it has arrived, while gravity presses them onto the plate. A piece is at rest when it's neither rising nor falling, and gravity holds it against something solid.
+- **Walls.** Neither the child nor a loose piece is ever in a wall, a shut gate or its backstop, jumps a cell, or slips between two corners. A spilled piece starts inside the child. Money can pass a shut gate by the slot along its belt, but never gets beyond its plate, and the child never gets past the gate. A game in which nothing moved would meet all of these, and movement itself is only tested.
+- **Toys.** A trip has only the toys that were paid for in earlier weeks, and all of those. Their keys work only while the child is upright. The other rules here hold with toys too.
+  - A week starts with three uses of the yo-yo, of 40 ticks each, and two of the squirt gun, of 80 ticks each. A key spends one use, unless none is left or that toy is already at work.
+  - While the yo-yo works, a piece to the child's left goes forward a column a tick, unless there's a wall there.
+  - While the squirt gun works, the shutter moves only to stay within 36 columns of the child. At any other time, it keeps coming.
+  - The robot starts each week with the child. Its key sends it out if the child stands on a shut gate's belt, and nowhere else. It comes back when that gate opens, and not before.
+- **The magnet.** It works only while the child is upright and has the robot. It's off while the robot is out at a gate, and on again in the tick after it comes back.
+  - It takes only coins, from three cells at most, and only if they could get to the child in three steps without entering a wall or slipping between two corners.
+  - It leaves any coin that's at rest on a shut gate's belt or plate. It takes every other coin within three cells that has only open space between it and the child.
+- **The end of a trip.** The shop opens when the child touches the counter upright, and never otherwise. Until then, the child is shut in if the shutter reaches them, and in no other way. The shutter is never more than 36 columns behind.
 - **The shop.** Its budget is exactly what's in the pockets. An item can be added if and only if it wasn't bought in an earlier week and the money covers it, and can always be put back for its whole price. Neither changes which other items are in the basket. The basket never holds two of an item or costs more than the budget, and it's what goes home. No item is bought twice in a game.
-- **Questions.** Asking whether to quit or restart pauses any play. From then on, no key but Y and no tick of the clock changes the week, the trip, the basket, the selected item or what's been bought, up to and including the moment that the question closes. That N and Esc close it, and then do nothing more, is only tested.
+- **Questions.** Asking whether to quit or restart pauses any play. Unless the answer is yes, the week, the trip, the basket, the selected item and what's been bought stay as they were while the question is open, and as it closes. It's only tested that Y alone means yes, that N and Esc say no and do nothing more, and that the game doesn't quit without a yes.
 
-Apart from those about questions, the proofs start where a key has become a call such as `Trip.flip`. They all end before anything is drawn. They take the prices, the weights and the sizes of things as given. They're about calls that return, and don't rule out every panic.
+The proofs cover what each action does, such as a flip, a tick or starting a week. That the game takes the right action at the right time is only tested: for example, that a key makes one flip, that the next week is untouched when you leave the shop, and that a trip carries on from where it was paused. Nothing that's drawn is proved. The proofs take the prices, the weights and the sizes of things as given, and don't rule out every crash.
 
 ## What's only tested
 - How things move: how fast the child and the shutter go, where money lands, that belts carry it to the plates, and that what hits a backstop ends up on its plate.
