@@ -29,3 +29,32 @@ In a route, each character is a key and then five ticks: `F` is Space, `a` is �
 - **Should N both say no and pay?** In the shop, put the kite in the basket, and press R, N, N. The second N pays and ends the week, which can't be undone. R and a single Alt-N do the same.
 - **Should Q ask when the terminal is too small?** At 79 columns it quits at once in the middle of a trip, and nothing is saved. NOTES.md allows that.
 - **Should a stop from outside pause the game?** After SIGTSTP or SIGSTOP and `fg`, play goes straight on. Only the Ctrl-Z key pauses.
+
+## 2027-01-08, a second look
+There are two more bugs in the hints, and a player who obeys either can lose the $5 bill. I found none elsewhere. The code hasn't changed since the review above, so its bugs and questions still stand.
+
+### What I tried
+- In throwaway tests: obeying the hints about gates and money along a beginner's route through each week, and the shutter's hints too in 600 trips that stray from it. Then 50,000 frames of wild play with every toy, in which no toy or green sum hid a piece or the child.
+- In the built game: buying the yo-yo and the squirt gun, and using them twice at once, across a question and until they ran out. Then getting them back by R and Y, and after the shutter. Also week 4's shop.
+- The clock: it keeps time with 100 keys a second at 80 by 24, and with 30 at 480 by 135. At 1,000 by 300, the game runs at 70% of its speed.
+- The terminal: 16 colors and none, 1 by 1, a pipe, closing it during play, function and control keys, Esc next to an arrow, and bytes that aren't UTF-8.
+
+### Bugs
+Routes are written as in the review above. I saw both bugs in the built game.
+
+1. **"Tap Space twice to spill where you stand" comes while the belt is too far away.**
+   - Input: 4 on the title, then `............F...............F.................F....`. The child is on the ceiling over a cabinet, and the belt starts 27 columns ahead. Obey the hint with `FF`, and wait five seconds.
+   - Right answer: no advice to spill here, since NOTES.md says "A hint never asks for what can't work". The same two taps 4.5 seconds later open the gate, and lose nothing.
+   - The game said: "Spill coins onto the >>> belt. Tap Space twice to spill where you stand." No coin reached the belt, and the plate stayed at 0/20g. The taps also threw out the $5 bill, and the shutter took it. All the while the hint asked for more taps, and never said that there was money behind, though `FF...aaa` saves the bill.
+   - On a beginner's route, two taps put nothing on the belt for about the first second of this hint, at all five gates of weeks 3 and 4.
+2. **"Double back with ←" comes for money that ← can't reach.** Unlike in the earlier review's bug 2, there's time to spare.
+   - Input: 1 on the title, then `...............F.........F...........`. The child is on the floor, and the $5 bill lies on top of the cabinet behind. Hold ←.
+   - Right answer: advice that can work, or none, by the same rule. It takes a flip, and `aaFaaaaaddddddddd` saves the bill.
+   - The game said: "There's money behind you. Double back with ← before the shutter takes it." The child stopped against the cabinet's side, and stood there until the shutter took the bill.
+   - Likewise, 4 on the title, then `............F........F.........F...........`. The child and the $5 bill are both on the ceiling, with a sign between them.
+
+### For the owner to decide
+- **Should P set off?** Before a week starts, the screen says "Press Enter to set off" and "P pause". P starts the trip, so a player who presses it and looks away is caught by the shutter 12 seconds later. That costs only a restart.
+- **Should the last shop say that its toys won't be used?** In week 4 the yo-yo still promises "Key 1, three times a trip", but paying ends the game, and the next game has no toys.
+- **Should the green sum count a coin each time that it's caught?** In week 3, wait five ticks, and then tap Space twice every 15 ticks, 13 times. The sum reaches $14.35 in a $10 week, with $2.95 in the pockets. The line that adds up the money stays right.
+- **Should the two bills differ without color?** With NO_COLOR set, the $1 and the $5 are the same `$`, so a player can't see which is worth going back for.
