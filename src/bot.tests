@@ -27,6 +27,23 @@ pub fn play(edit attempt: Trip, key: Key) {
   }
 }
 
+// Plays a route, in which `F` is Space, `a` is ← and `.` is no key.
+pub fn follow(take attempt: Trip, route: Str) -> Trip {
+  for letter in route.chars {
+    play(edit attempt, match letter {
+      'F' => :flip
+      'a' => :back
+      '.' => :wait
+      else => panic("a route can't have {letter}")
+    })
+  }
+
+  attempt
+}
+
+// Returns a week as it starts from the title.
+pub fn start(week: Week) -> Trip { Trip.new(week.arcade(), weeks.pocket_money) }
+
 // What a beginner does next, which is to flip when something is in the way, tap twice at a gate
 // and hurry when the shutter is near. A beginner never goes back for anything.
 pub fn beginner_keys(attempt: Trip) -> List<Key> {

@@ -46,6 +46,37 @@ test "a child with empty pockets isn't told to spill coins" {
   expect hint(current) != :feed_gate
 }
 
+test "a child isn't told to double back for a bill on a cabinet, or behind a sign" {
+  (week, route) = each(
+    (Week.first, "...............F.........F..........."),
+    (Week.fourth, "............F........F.........F..........."),
+  )
+
+  current = bot.follow(bot.start(week), route)
+  expect current.purse.loose.any(piece => piece.kind is :five_dollars)
+  expect hint(current) != :go_back
+}
+
+// Returns the trip after ← has been held to its end.
+fn after_holding_back(take current: Trip) -> Trip {
+  while current.ending() is none { bot.play(edit current, :back) }
+  current
+}
+
+test "a child is told to double back for a bill while there's time, and no longer" {
+  var current = bot.start(:first)
+  current.flip()
+  while current.ending() is none {
+    if 20 <= current.ticks <= 60 {
+      expect hint(current) == :go_back
+      expect after_holding_back(current).purse.pockets.count(kind => kind is :one_dollar) == 2
+    }
+
+    if current.ticks >= 73 { expect hint(current) != :go_back }
+    current.tick()
+  }
+}
+
 // Whether a child who presses this key and then swoops gains any ground in two seconds.
 fn gains_ground(take current: Trip, key: Key) -> Bool {
   start = current.child.body.column()
