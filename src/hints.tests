@@ -1,5 +1,6 @@
 import ./arcade { Arcade }
 import ./bot { Key }
+import ./money { Kind }
 import ./space { Side }
 import ./switches { Switch }
 import ./weeks { Week }
@@ -57,10 +58,19 @@ test "a child isn't told to double back for a bill on a cabinet, or behind a sig
   expect hint(current) != :go_back
 }
 
-// Returns the trip after ← has been held to its end.
-fn after_holding_back(take current: Trip) -> Trip {
-  while current.ending() is none { bot.play(edit current, :back) }
-  current
+// Returns what's caught by holding ←, before the shutter takes the child.
+fn caught_by_holding_back(take current: Trip) -> List<Kind> {
+  var caught = List<Kind>()
+  while current.ending() is none {
+    had = current.purse.pockets.size
+    current.steer(:back)
+    current.tick()
+    if current.child.is_upright() and current.ending() != :shut_in {
+      caught.extend(current.purse.pockets[had..])
+    }
+  }
+
+  caught
 }
 
 test "a child is told to double back for a bill while there's time, and no longer" {
@@ -69,7 +79,7 @@ test "a child is told to double back for a bill while there's time, and no longe
   while current.ending() is none {
     if 20 <= current.ticks <= 60 {
       expect hint(current) == :go_back
-      expect after_holding_back(current).purse.pockets.count(kind => kind is :one_dollar) == 2
+      expect caught_by_holding_back(current).has(:one_dollar)
     }
 
     if current.ticks >= 73 { expect hint(current) != :go_back }
@@ -90,6 +100,24 @@ fn gains_ground(take current: Trip, key: Key) -> Bool {
   false
 }
 
+// The pieces that are more than this many columns to the left of the child.
+fn money_behind(current: Trip, columns: Int = 0) -> List<Kind> {
+  current.purse.loose
+    .filter(piece => current.child.body.column() - piece.body.column() > columns)
+    .map(piece => piece.kind)
+}
+
+// Whether holding ← catches more of some kind than could come from anywhere but behind the child.
+fn surely_catches_from_behind(current: Trip) -> Bool {
+  yet_to_spill = current.purse.pockets.last_items(if current.child.is_upright() { 0 } else { 2 })
+  elsewhere = current.purse.loose
+      .filter(piece => piece.body.column() >= current.child.body.column())
+      .map(piece => piece.kind)
+    + yet_to_spill
+  caught = caught_by_holding_back(current)
+  caught.any(kind => caught.count(got => got == kind) > elsewhere.count(other => other == kind))
+}
+
 // Whether doing what a hint says has the effect that it promises.
 fn is_good_advice(advice: Hint, current: Trip) -> Bool {
   next_gate = current.arcade.switches.first_where(switch => not switch.is_open)
@@ -101,7 +129,7 @@ fn is_good_advice(advice: Hint, current: Trip) -> Bool {
     :feed_gate =>
       next_gate?.side == current.gravity and flipped.purse.loose.size > current.purse.loose.size
     :change_side => next_gate?.side == flipped.gravity
-    :go_back => current.purse.loose.any(piece => piece.body.x < current.child.body.x)
+    :go_back => caught_by_holding_back(current).any(kind => money_behind(current).has(kind))
     :enter_shop => next_gate is none
     :first_flip => flipped.gravity is :ceiling
   }
@@ -109,7 +137,14 @@ fn is_good_advice(advice: Hint, current: Trip) -> Bool {
 
 fn expect_good_advice(week: Week, seed: u64, is_rich: Bool = false) {
   for current in bot.wild_and_abandoned_trip(week, seed, is_rich) {
-    if hint(current) is some(advice) { expect is_good_advice(advice, current) }
+    shown = hint(current)
+    if shown is some(advice) { expect is_good_advice(advice, current) }
+
+    // Money that can be saved is pointed out, unless there's something more pressing.
+    is_free = shown is none | some(:enter_shop | :first_flip)
+    if is_free and not money_behind(current, columns: 3).is_empty() {
+      expect not surely_catches_from_behind(current)
+    }
   }
 }
 
