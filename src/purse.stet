@@ -9,12 +9,13 @@ pub type Purse {
   pub readonly pockets: List<Kind>,
   // In the order that they spilled.
   pub readonly loose: List<Loose> = [],
-  pub readonly lost: List<Kind> = [],
+  pub readonly lost: List<Loose> = [],
+  pub readonly spills: Size = 0,
 }
   // Money never appears or vanishes.
   claim @pockets.sum(kind => kind.cents)
       + @loose.sum(piece => piece.kind.cents)
-      + @lost.sum(kind => kind.cents)
+      + @lost.sum(piece => piece.kind.cents)
     == @starting_cents
 
 // The cents in each of the four places where money can be.
@@ -31,7 +32,7 @@ pub fn Purse.tally(self) -> Tally {
   claim result.in_pockets == @pockets.sum(kind => kind.cents)
   claim result.on_ground
     == @loose.sum(piece => if piece.body.is_grounded { piece.kind.cents } else { 0 })
-  claim result.lost == @lost.sum(kind => kind.cents)
+  claim result.lost == @lost.sum(piece => piece.kind.cents)
 
   var in_air = 0, on_ground = 0
   for at, piece in @loose {
@@ -44,7 +45,7 @@ pub fn Purse.tally(self) -> Tally {
     in_pockets: @pockets.sum(kind => kind.cents),
     in_air,
     on_ground,
-    lost: @lost.sum(kind => kind.cents),
+    lost: @lost.sum(piece => piece.kind.cents),
   }
 }
 
@@ -62,7 +63,14 @@ pub fn Purse.spill(edit self, launch: fn(Kind) -> Body) {
   claim @starting_cents == old @starting_cents
 
   kind = @pockets.pop() else return
-  @loose.push(Loose { kind, body: launch(kind) })
+  @loose.push(Loose { kind, body: launch(kind), serial: @spills })
+  @spills += 1
+}
+
+// Whether a piece that once spilled from this purse has been caught since.
+pub fn Purse.has_caught(self, spilled: Loose) -> Bool {
+  not @loose.any(piece => piece.serial == spilled.serial)
+    and not @lost.any(piece => piece.serial == spilled.serial)
 }
 
 // Pockets every loose piece that `is_caught` picks.
@@ -78,15 +86,13 @@ pub fn Purse.catch_where(edit self, is_caught: fn(Loose) -> Bool) {
   claim @lost == old @lost
 
   caught = take_where(edit @loose, is_caught)
-  @pockets.append(caught)
+  @pockets.append(caught.map(piece => piece.kind))
 }
 
 // Gives up every loose piece that's in this column or to its left.
 pub fn Purse.lose_behind(edit self, column: Int) {
   claim @pockets == old @pockets and @starting_cents == old @starting_cents
-  claim @lost
-    == old @lost
-      + (old @loose).filter(piece => piece.body.column() <= column).map(piece => piece.kind)
+  claim @lost == old @lost + (old @loose).filter(piece => piece.body.column() <= column)
   claim @loose == (old @loose).filter(piece => piece.body.column() > column)
   claim every piece in @loose { (old @loose).has(piece) }
 
@@ -102,13 +108,13 @@ pub fn Purse.move_loose(edit self, moved: fn(Loose) -> Body) {
   for edit piece in @loose { piece.body = moved(piece) }
 }
 
-fn take_where(edit loose: List<Loose>, is_taken: fn(Loose) -> Bool) -> List<Kind> {
-  claim result.sum(kind => kind.cents) + loose.sum(piece => piece.kind.cents)
+fn take_where(edit loose: List<Loose>, is_taken: fn(Loose) -> Bool) -> List<Loose> {
+  claim result.sum(piece => piece.kind.cents) + loose.sum(piece => piece.kind.cents)
     == (old loose).sum(piece => piece.kind.cents)
 
-  var taken = List<Kind>(), kept = List<Loose>()
+  var taken = List<Loose>(), kept = List<Loose>()
   for piece in loose {
-    if is_taken(piece) { taken.push(piece.kind) } else { kept.push(piece) }
+    if is_taken(piece) { taken.push(piece) } else { kept.push(piece) }
   }
 
   loose = kept

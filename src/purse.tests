@@ -46,5 +46,15 @@ test "what's lost can't be caught" {
   purse.spill_at(3)
   purse.lose_behind(3)
   purse.catch_within(Area { column: 3, row: 0 })
-  expect purse.pockets.is_empty() and purse.lost == [:dime]
+  expect purse.pockets.is_empty() and purse.lost.map(piece => piece.kind) == [:dime]
+}
+
+test "a piece that was caught is told from its like that are loose or lost, even if it spills again" {
+  var purse = Purse.new([:dime, :dime, :dime])
+  for column in 1..=3 { purse.spill_at(column) }
+  spilled = copy purse.loose
+  purse.lose_behind(1)
+  purse.catch_within(Area { column: 2, row: 0 })
+  purse.spill_at(2)
+  expect spilled.map(piece => purse.has_caught(piece)) == [false, true, false]
 }

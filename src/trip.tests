@@ -176,7 +176,8 @@ test "a coin lands ahead and is picked up, but a bill is left to the shutter" {
   var trip = Trip.new(empty, [:one_dollar, :quarter])
   trip.flip()
   trip.wait(200)
-  expect trip.purse.pockets == [:quarter] and trip.purse.lost == [:one_dollar]
+  expect trip.purse.pockets == [:quarter]
+    and trip.purse.lost.map(piece => piece.kind) == [:one_dollar]
 }
 
 test "doubling back saves the bill" {
@@ -282,7 +283,7 @@ test "money is lost in the tick when the shutter reaches its column" {
     trip.tick()
   }
 
-  expect trip.purse.lost == [:dime]
+  expect trip.purse.lost.map(piece => piece.kind) == [:dime]
 }
 
 // Walks up to a gate whose switch is on the floor and needs 11 grams, and flips there twice.
@@ -385,5 +386,5 @@ test "a shutter that's shorted out still takes the money and the child that touc
   trip.flip()
   trip.wait(3)
   expect trip.toys.squirt_gun.is_running() and trip.shutter_column() == 145
-  expect trip.purse.lost == [:one_dollar] and trip.ending() == :shut_in
+  expect trip.purse.lost.map(piece => piece.kind) == [:one_dollar] and trip.ending() == :shut_in
 }

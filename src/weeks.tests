@@ -106,7 +106,7 @@ fn expect_rules_hold(attempt: Trip, started_with: [money.Kind]) {
     expect not walls.any(wall => wall.overlaps(area))
   }
 
-  pieces = purse.pockets + purse.loose.map(piece => piece.kind) + purse.lost
+  pieces = purse.pockets + (purse.loose + purse.lost).map(piece => piece.kind)
   expect pieces.sorted_by(kind => Int(kind)) == started_with.sorted_by(kind => Int(kind))
 }
 
