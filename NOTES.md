@@ -31,6 +31,7 @@
 - A child whom the shutter catches starts that week again.
 - Money is lost when the shutter reaches it. The shutter is slower than a walk, but never more than 36 columns behind.
 - A hint never asks for what can't work. With the shutter near, it says to swoop if the way is clear, and to flip if that would clear it. Those two hints are red, and no other is.
+- "Double back" shows when a piece is more than three columns behind, and holding ← with no other key would catch some piece to the child's left before the shutter takes that piece or the child.
 - The trip ends when the child touches the counter upright. Money that's still loose then can't be spent, and counts as lost.
 - Paying gives change in the fewest pieces, even for an empty basket. Next week it's pocketed first, largest piece first, with the usual $10 on top. That total is the week's starting sum on every screen.
 - When "Next out" doesn't fit, it ends by saying how many more pieces there are.

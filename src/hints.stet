@@ -1,4 +1,5 @@
 // One line of advice, for whatever is most pressing.
+import ./foresight
 import ./space { Side }
 import ./trip { Trip }
 
@@ -30,7 +31,8 @@ pub fn hint(current: Trip) -> Hint? {
     }
   }
 
-  if current.purse.loose.any(piece => piece.body.column() < column - 3) { return :go_back }
+  has_money_behind = current.purse.loose.any(piece => piece.body.column() < column - 3)
+  if has_money_behind and foresight.doubling_back_catches(current) { return :go_back }
   if current.arcade.shop_column - column < 25 { return :enter_shop }
   if column < 70 and current.gravity is :floor { :first_flip } else { none }
 }

@@ -1,8 +1,9 @@
-import ./arcade { Arcade }
+import ./arcade { Arcade, cabinet }
 import ./bot { Key }
 import ./money { Kind }
 import ./space { Side }
 import ./switches { Switch }
+import ./trip { lay_down, let_go, midway }
 import ./weeks { Week }
 
 fn hint_after(ticks: Int, take current: Trip) -> Hint? {
@@ -85,6 +86,22 @@ test "a child is told to double back for a bill while there's time, and no longe
     if current.ticks >= 73 { expect hint(current) != :go_back }
     current.tick()
   }
+}
+
+test "catching its like from ahead is no reason to double back for a coin on a cabinet" {
+  layout = Arcade { obstacles: [cabinet(130, 5)], shop_column: 300 }
+  var current = midway(layout, [:quarter, :quarter], owned: [])
+  let_go(edit current, 133, 9)
+  lay_down(edit current, 149)
+  expect caught_by_holding_back(current) == [:quarter] and hint(current) is none
+}
+
+test "a bill that the shutter is about to take is worth going back for while it's shorted out" {
+  var current = midway(Arcade { shop_column: 300 }, [:one_dollar], lead: 20)
+  lay_down(edit current, current.shutter_column() + 1)
+  expect hint(current) is none
+  current.use_toy(:squirt_gun)
+  expect hint(current) == :go_back and caught_by_holding_back(current) == [:one_dollar]
 }
 
 // Whether a child who presses this key and then swoops gains any ground in two seconds.
