@@ -3,7 +3,7 @@ import ./bot { Key }
 import ./money { Kind }
 import ./space { Side }
 import ./switches { Switch }
-import ./trip { lay_down, let_go, midway }
+import ./trip { lay_down, let_go, midway, stand_at }
 import ./weeks { Week }
 
 fn hint_after(ticks: Int, take current: Trip) -> Hint? {
@@ -102,6 +102,64 @@ test "a bill that the shutter is about to take is worth going back for while it'
   expect hint(current) is none
   current.use_toy(:squirt_gun)
   expect hint(current) == :go_back and caught_by_holding_back(current) == [:one_dollar]
+}
+
+fn has_gate_hint(current: Trip) -> Bool { hint(current) is some(:feed_gate | :change_side) }
+
+// Returns a child in week 4 who's on the ceiling, 27 columns short of the first belt.
+fn far_from_belt() -> Trip {
+  bot.follow(bot.start(:fourth), "............F...............F.................F....")
+}
+
+test "a child is told to spill at the belt and not before, and there it opens the gate" {
+  far = far_from_belt()
+  near = bot.follow(far, ".".repeat(15))
+  expect near.child.body.column() + 1 == near.arcade.switches[0].belt().column - 2
+  expect not has_gate_hint(far) and not has_gate_hint(near)
+
+  over = bot.follow(far, ".".repeat(18))
+  expect hint(over) == :feed_gate
+  later = bot.follow(over, "FF..........")
+  expect later.arcade.switches[0].is_open and later.purse.lost == over.purse.lost
+}
+
+test "a child who spills a bill short of the belt is told to double back for it" {
+  current = bot.follow(far_from_belt(), "FF...")
+  expect hint(current) == :go_back and not current.purse.pockets.has(:five_dollars)
+  expect bot.follow(current, "aaa").purse.pockets.has(:five_dollars)
+}
+
+test "a gate doesn't ask for coins from a child who has only a bill" {
+  route = "................F............................F...................FFFFFFFFaa.."
+  current = bot.follow(bot.start(:second), route)
+  expect current.purse.pockets == [:five_dollars] and not has_gate_hint(current)
+}
+
+test "a gate doesn't ask for coins from a child who has lost everything" {
+  route = ".............F........................F................FFFFFFFF....................."
+  current = bot.follow(bot.start(:third), route)
+  expect current.purse.tally().lost == 1000 and not has_gate_hint(current)
+}
+
+// Returns a child who stands against week 2's first gate, whose belt is on the floor in columns 121
+// to 153, and whose plate is in the next three.
+fn against_gate(take pockets: List<Kind>, side: Side) -> Trip {
+  var current = Trip.new(Week.second.arcade(), pockets)
+  stand_at(edit current, 142, side)
+  current
+}
+
+test "a child with empty pockets is told to flip for a coin over the belt or plate, but no bill" {
+  (kind, column) = (each(Kind.quarter, :one_dollar), each(120, 121, 154, 156))
+  var current = against_gate([kind], :ceiling)
+  lay_down(edit current, column, :ceiling)
+  is_worth_a_flip = kind is :quarter and column >= 121
+  expect if is_worth_a_flip { hint(current) == :change_side } else { not has_gate_hint(current) }
+}
+
+test "a coin counts for a gate's hints even if bills would spill before it" {
+  (side, expected) = each((Side.floor, Hint.feed_gate), (Side.ceiling, Hint.change_side))
+  expect hint(against_gate([:dime] + List.filled(5, Kind.one_dollar), side)) == expected
 }
 
 // Whether a child who presses this key and then swoops gains any ground in two seconds.

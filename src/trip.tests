@@ -33,9 +33,10 @@ pub fn midway(
   trip
 }
 
-// Puts the child on the floor, with their leftmost column here and the shutter far behind.
-pub fn stand_at(edit trip: Trip, column: Int) {
-  trip.child = Child.new(column)
+// Puts the child on the floor or the ceiling, with their leftmost column here and the shutter far
+// behind.
+pub fn stand_at(edit trip: Trip, column: Int, side: Side = :floor) {
+  (trip.child, trip.gravity) = (child_rules.standing(column, side), side)
   trip.shutter_x = trip.child.body.x - longest_lead
 }
 
