@@ -1,6 +1,7 @@
 // One line of advice, for whatever is most pressing.
 import ./foresight
 import ./space { Side }
+import ./switches
 import ./trip { Trip }
 
 const shutter_warning_columns = 10
@@ -17,6 +18,26 @@ pub table Hint | is_urgent: Bool | text: Str {
 }
 
 pub fn hint(current: Trip) -> Hint? {
+  // A gate asks for coins only from a child who's at its belt, and only if there's one to give.
+  spec middle = current.child.body.x.floor_div(space.cell) + 1
+  spec has_coin = current.purse.pockets.any(kind => kind.cents < 100)
+  claim if result == :feed_gate {
+    has_coin and any switch in current.arcade.switches {
+      switches.is_over_belt(switch, middle) and switch.side == current.gravity
+    }
+  }
+
+  claim if result == :change_side {
+    any switch in current.arcade.switches {
+      has_loose_coin = current.purse.loose.any(
+        piece => piece.kind.cents < 100 and switches.is_in_columns(switch, piece)
+      )
+      switches.is_over_belt(switch, middle)
+        and switch.side != current.gravity
+        and (has_coin or has_loose_coin)
+    }
+  }
+
   column = current.child.body.column()
   if column - current.shutter_column() < shutter_warning_columns {
     // Neither of these helps at a shut gate.

@@ -73,6 +73,18 @@ pub fn Switch.is_fed_by(self, piece: Loose) -> Bool {
   not @is_open and (piece.body.rests_in(@belt()) or piece.body.rests_in(@plate()))
 }
 
+// Whether the gate is shut, and this is one of its belt's columns.
+pub spec fn is_over_belt(switch: Switch, column: Int) -> Bool {
+  not switch.is_open and -switch.belt_lead <= column - switch.gate_column < plate_distance
+}
+
+// Whether the gate is shut, and the piece is in the columns of its belt or its plate, at any
+// height.
+pub spec fn is_in_columns(switch: Switch, piece: Loose) -> Bool {
+  offset = piece.body.x.floor_div(space.cell) - switch.gate_column
+  not switch.is_open and -switch.belt_lead <= offset < plate_distance + plate_width
+}
+
 // Whether the gate is shut, and a child of three cells each way has their middle column on its
 // belt.
 pub spec fn stands_on_belt(switch: Switch, child: Body, gravity: Side) -> Bool {
