@@ -31,6 +31,8 @@
 - A child whom the shutter catches starts that week again.
 - Money is lost when the shutter reaches it. The shutter is slower than a walk, but never more than 36 columns behind.
 - A hint never asks for what can't work. With the shutter near, it says to swoop if the way is clear, and to flip if that would clear it. Those two hints are red, and no other is.
+- A shut gate's two hints show only while the child's middle column is one of its belt's columns, at any height. "Spill coins" needs a coin in the pockets. "Flip" needs one there, or loose in the columns of that belt or its plate. Bills don't count.
+- A hint that doesn't apply gives way to the next that does, or to a blank line. Their order is the shutter, a gate, money behind, the shop's door and the first flip.
 - "Double back" shows when a piece is more than three columns behind, and holding ← with no other key would catch some piece to the child's left before the shutter takes that piece or the child.
 - The trip ends when the child touches the counter upright. Money that's still loose then can't be spent, and counts as lost.
 - Paying gives change in the fewest pieces, even for an empty basket. Next week it's pocketed first, largest piece first, with the usual $10 on top. That total is the week's starting sum on every screen.

@@ -1,11 +1,11 @@
 // One line of advice, for whatever is most pressing.
+import ./child
 import ./foresight
 import ./space { Side }
-import ./switches
+import ./switches { Switch }
 import ./trip { Trip }
 
 const shutter_warning_columns = 10
-const gate_warning_columns = 40
 
 pub table Hint | is_urgent: Bool | text: Str {
   hurry        | true            | "The shutter is right behind you! Swoop ahead with →."
@@ -46,9 +46,8 @@ pub fn hint(current: Trip) -> Hint? {
   }
 
   for switch in current.arcade.switches {
-    if not switch.is_open and switch.gate_column - column < gate_warning_columns {
-      if switch.side != current.gravity { return :change_side }
-      if not current.purse.pockets.is_empty() { return :feed_gate }
+    if asks_for_coins(switch, current) {
+      return if switch.side == current.gravity { :feed_gate } else { :change_side }
     }
   }
 
@@ -56,6 +55,15 @@ pub fn hint(current: Trip) -> Hint? {
   if has_money_behind and foresight.doubling_back_catches(current) { return :go_back }
   if current.arcade.shop_column - column < 25 { return :enter_shop }
   if column < 70 and current.gravity is :floor { :first_flip } else { none }
+}
+
+fn asks_for_coins(switch: Switch, current: Trip) -> Bool {
+  if not switch.is_shut_with_belt_at(current.child.body.column() + child.size / 2) { return false }
+  if current.purse.pockets.any(kind => not kind.is_paper()) { return true }
+
+  // A flip also brings down the coins that are already out.
+  switch.side != current.gravity
+    and current.purse.loose.any(piece => not piece.kind.is_paper() and switch.is_waiting_for(piece))
 }
 
 // Whether the child could go forward after falling toward `side`. A gap on the way doesn't count,
