@@ -1,4 +1,6 @@
 import ./arcade { cabinet, shelf }
+import ./bot
+import ./hints
 import ./money { Kind }
 import ./space
 import ./switches { Switch }
@@ -70,10 +72,9 @@ test "two taps at a gate still feed it, and the coins are picked up beyond it" {
   expect trip.purse.tally().in_pockets == 85
 }
 
-test "a dime that falls by a gate is caught in the air, unless the robot is out" {
+test "a dime that falls by a shut gate lands on its belt, and is caught from one cell" {
   var trip = against_gate(2, [:dime])
-  is_out = each(true, false)
-  if is_out { trip.use_toy(:robot) }
+  if each(false, true) { trip.use_toy(:robot) }
   let_go(edit trip, trip.child.body.column() - 2, 0)
   var last = trip.purse.loose[0].body
   while trip.purse.pockets.is_empty() {
@@ -82,7 +83,30 @@ test "a dime that falls by a gate is caught in the air, unless the robot is out"
   }
 
   expect last.column() == trip.child.body.column() - 2
-  expect last.row() == (if is_out { 14 } else { 8 }) and last.is_grounded == is_out
+  expect last.row() == 14 and last.is_grounded
+}
+
+test "a flip onto a gate's belt puts as much on its plate with the robot as without" {
+  pockets = money.make_change(each(0, 250)) + weeks.pocket_money
+  start = Trip.new(Week.second.arcade(), pockets, if each(false, true) { [:robot] } else { [] })
+  route = "................F............................F.........F............"
+  ready = bot.follow(start, route)
+  expect ready.child.body.row() == 0 and ready.child.body.area().right() == 145
+  expect ready.purse.pockets.last_items(3) == [:quarter, :half_dollar, :nickel]
+  expect hints.hint(ready) == :change_side
+
+  fed = bot.follow(ready, "F.........")
+  expect fed.arcade.switches[0].load(fed.purse.loose, none, fed.gravity) == 11
+}
+
+test "the magnet takes a coin from the air just before a shut gate's belt, and none over it" {
+  var trip = against_gate(0, [:dime])
+  stand_at(edit trip, 118)
+  column = each(119..=123)
+  let_go(edit trip, column, 9)
+  trip.tick()
+  expect trip.arcade.switches[0].belt().column == 121
+  expect trip.purse.pockets.is_empty() == (column >= 121)
 }
 
 test "once a gate has opened, a quarter on its plate is caught from three columns" {
