@@ -218,7 +218,7 @@ spec fn is_caught(trip: Trip, moved: Child, piece: Loose) -> Bool {
 }
 
 // Whatever is caught from beyond one cell is a coin within three, with no wall in its way, and the
-// robot is with the child.
+// robot is with the child. It's never taken from the columns of a shut gate's belt or plate.
 pub proof fn magnet_keeps_its_limits(trip: Trip, moved: Child, piece: Loose) {
   require is_caught(trip, moved, piece), not piece.body.meets(moved.reach())
   claim piece.kind.cents < 100
@@ -226,6 +226,7 @@ pub proof fn magnet_keeps_its_limits(trip: Trip, moved: Child, piece: Loose) {
   claim -3 <= piece.body.row() - moved.body.row() < child.size + 3
   claim walls.can_get_to(trip.arcade, piece.body.column(), piece.body.row(), moved.body.area(), 3)
   claim trip.toys.owned.has(:robot) and trip.toys.robot is none
+  claim every switch in trip.arcade.switches { not switches.is_in_columns(switch, piece) }
 }
 
 pub fn Trip.tick(edit self) {
