@@ -1,7 +1,7 @@
 # Notes
 
 ## Open questions about the spec
-- Should the robot's magnet work through walls? Its ticket says three cells on every side, which would reach through a shelf or a shut gate. Rules 6 and 11 forbid that, and the ticket doesn't lift them. So for now the magnet leaves a coin that has a wall in its way.
+None.
 
 ## Rules that must always hold
 1. My money never appears or vanishes: pockets, air, ground and lost behind add up to what I started the week with.
@@ -16,14 +16,15 @@
 10. Over a game, my $10 a week always equals what I've spent, plus what never reached a counter, plus what I still have.
 11. I can use only toys that I've paid for, and only as often as they allow. None takes money through a wall, or opens a switch that lacks the weight.
 12. The magnet takes only coins, from three cells at most, and only while I have the robot with me. Without the robot, it changes nothing about a trip.
+13. The magnet never takes a coin from the columns of a shut gate's belt or plate.
 
 ## Other rules that a player would notice
 - Every flip, in either direction, starts a somersault of 0.75 seconds. The child is upright when it ends, even if that's on the ceiling.
 - A flip during a somersault starts it again, and spills another piece at once.
 - An upside-down child catches nothing. An upright one catches whatever is within one cell.
 - While the robot is with an upright child, its magnet also catches coins from three cells on every side, corners included. It needs no key and never runs out. It's off while the robot is out at a gate, and works again in the tick after it comes back.
-- The magnet leaves a coin that's at rest on a shut gate's belt or plate, or in its slot.
-- The magnet needs a clear way: the coin has to get to the child in three steps of one cell, straight or diagonal, each toward the child. It can round a corner, but not enter a wall or a shut gate, or slip between two corners.
+- While a gate is shut, the magnet leaves every coin in the columns from the start of its belt to the end of its plate, at any height, in the air or at rest. Such a coin is still caught from one cell.
+- The magnet doesn't work through walls. It needs a clear way: the coin has to get to the child in three steps of one cell, straight or diagonal, each toward the child. It can round a corner, but not enter a wall or a shut gate, or slip between two corners.
 - Pieces that are caught at the same moment, by magnet or by hand, are pocketed in the order that they spilled.
 - A shut gate ends one cell short of its belt. Money passes through that slot, and the child can't. The belt moves what's in the slot, whichever way gravity pulls.
 - A shut switch has a backstop, a thin gray line from floor to ceiling in the column just after its plate. It stops money as any wall does, and goes when the gate opens. Touching it puts no weight on the plate. A bill may flutter back from it.

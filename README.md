@@ -4,7 +4,7 @@ A full-screen terminal game. You can fall upward, and you're carrying $10 throug
 
 Gates open when enough weight lies on their plates, so spill heavy coins onto the `>>>` belts. Until a gate opens, a backstop keeps them from flying past its plate. What you bring to the counter is what you can spend. There are four weeks of about a minute each. Every week brings another $10, and your change and your toys come with you. Try to own all eight items.
 
-The tin robot has a magnet, which needs no key and never runs out. While the robot is with you and you're upright, you catch coins from three cells away instead of one. It doesn't draw bills, coins that are at rest on a shut gate's belt or plate, or coins with a wall in their way.
+The tin robot has a magnet, which needs no key and never runs out. While the robot is with you and you're upright, you catch coins from three cells away instead of one. It doesn't draw bills, coins in the columns of a shut gate's belt or plate, or coins with a wall in their way.
 
     stet build && tmp/main
 
@@ -41,7 +41,7 @@ It needs a terminal of at least 80 by 24.
   - The robot starts each week with the child. Its key sends it out if the child stands on a shut gate's belt, and nowhere else. It comes back when that gate opens, and not before.
 - **The magnet.** It works only while the child is upright and has the robot. It's off while the robot is out at a gate, and on again in the tick after it comes back.
   - It takes only coins, from three cells at most, and only if they could get to the child in three steps without entering a wall or slipping between two corners.
-  - It leaves any coin that's at rest on a shut gate's belt or plate. It takes every other coin within three cells that has only open space between it and the child.
+  - It leaves any coin in the columns of a shut gate's belt or plate, at any height, in the air or at rest. It takes every other coin within three cells that has only open space between it and the child.
 - **The end of a trip.** The shop opens when the child touches the counter upright, and never otherwise. Until then, the child is shut in if the shutter reaches them, and in no other way. The shutter is never more than 36 columns behind.
 - **The shop.** Its budget is exactly what's in the pockets. An item can be added if and only if it wasn't bought in an earlier week and the money covers it, and can always be put back for its whole price. Neither changes which other items are in the basket. The basket never holds two of an item or costs more than the budget, and it's what goes home. No item is bought twice in a game.
 - **Questions.** Asking whether to quit or restart pauses any play. Unless the answer is yes, the week, the trip, the basket, the selected item and what's been bought stay as they were while the question is open, and as it closes. It's only tested that Y alone means yes, that N and Esc say no and do nothing more, and that the game doesn't quit without a yes.
@@ -51,7 +51,7 @@ The proofs cover what each action does, such as a flip, a tick or starting a wee
 ## What's only tested
 - How things move: how fast the child and the shutter go, where money lands, that belts carry it to the plates, and that what hits a backstop ends up on its plate.
 - How the robot walks, and that no week has a wall in its way. That the yo-yo changes nothing about a piece's fall, or about one that isn't behind the child.
-- That two taps at a gate still feed it when the child has the magnet.
+- That two taps at a gate, or a flip onto its belt, still feed it when the child has the magnet.
 - That a piece isn't lost in the very tick when it spills.
 - That every week can be finished with every cent and no toy's key, at four keys a second, both with the robot's magnet and without. A search finds the keys, and they're played with every sum of change that the week could start with.
 - That what a hint says can be done, at every moment of random play, and that a swoop or a flip which it suggests near the shutter gains ground. That just those two warnings are red.

@@ -58,21 +58,6 @@ pub fn Switch.belt(self) -> Area {
   Area { column: start, row: @side.nearest_row, width: @plate().column - start }
 }
 
-// Whether the gate is shut, and the piece is at rest on its belt or its plate.
-pub spec fn feeds(switch: Switch, piece: Loose) -> Bool {
-  (column, row) = (piece.body.x.floor_div(space.cell), piece.body.y.floor_div(space.cell))
-  not switch.is_open
-    and piece.body.is_grounded
-    and row == (if switch.side is :floor { space.rows - 1 } else { 0 })
-    and -switch.belt_lead <= column - switch.gate_column < plate_distance + plate_width
-}
-
-pub fn Switch.is_fed_by(self, piece: Loose) -> Bool {
-  claim result == feeds(self, piece)
-
-  not @is_open and (piece.body.rests_in(@belt()) or piece.body.rests_in(@plate()))
-}
-
 // Whether the gate is shut, and this is one of its belt's columns.
 pub spec fn is_over_belt(switch: Switch, column: Int) -> Bool {
   not switch.is_open and -switch.belt_lead <= column - switch.gate_column < plate_distance
