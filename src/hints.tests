@@ -162,6 +162,42 @@ test "a coin counts for a gate's hints even if bills would spill before it" {
   expect hint(against_gate([:dime] + List.filled(5, Kind.one_dollar), side)) == expected
 }
 
+// Whether a coin comes to the next shut gate's belt or plate, for a child who does as its hint
+// says. That's one flip from the other side, and otherwise two that are `gap` ticks apart, which
+// get no credit for coins that were out already.
+fn obeying_brings_coin(take current: Trip, gap: Int = bot.ticks_per_key) -> Bool {
+  switch = current.arcade.switches.first_where(next => not next.is_open) else return false
+  taps_twice = switch.side == current.gravity
+  earlier = if taps_twice { current.purse.loose.map(piece => piece.serial) } else { [] }
+  start = current.ticks
+  current.flip()
+  while current.ending() is none {
+    if taps_twice and current.ticks == start + gap { current.flip() }
+    current.tick()
+    for piece in current.purse.loose {
+      has_come = piece.body.rests_in(switch.belt()) or piece.body.rests_in(switch.plate())
+      if has_come and piece.kind.cents < 100 and not earlier.has(piece.serial) { return true }
+    }
+  }
+
+  false
+}
+
+test "a child isn't told to flip for light coins that would fall back into their hands" {
+  current = against_gate([:dime, :nickel, :dime], :ceiling)
+  expect not obeying_brings_coin(current) and not has_gate_hint(current)
+}
+
+test "a child who's backing off the belt isn't told to spill a coin that would miss it" {
+  var current = against_gate([:dime], :floor)
+  stand_at(edit current, 121)
+  expect hint(current) == :feed_gate
+  current.steer(:back)
+  current.tick()
+  expect current.child.body.column() + 1 == 121
+  expect not obeying_brings_coin(current) and not has_gate_hint(current)
+}
+
 // Whether a child who presses this key and then swoops gains any ground in two seconds.
 fn gains_ground(take current: Trip, key: Key) -> Bool {
   start = current.child.body.column()
