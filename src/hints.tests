@@ -229,6 +229,12 @@ fn surely_catches_from_behind(current: Trip) -> Bool {
   caught.any(kind => caught.count(got => got == kind) > elsewhere.count(other => other == kind))
 }
 
+// Whether a gate's hint works, with taps at any pace. It promises that only with a coin next out.
+fn can_feed_gate(current: Trip) -> Bool {
+  current.purse.pockets.last() is none | some(:one_dollar | :five_dollars)
+    or [0, 1, 2, 3, 4, 5].all(gap => obeying_brings_coin(current, gap))
+}
+
 // Whether doing what a hint says has the effect that it promises.
 fn is_good_advice(advice: Hint, current: Trip) -> Bool {
   next_gate = current.arcade.switches.first_where(switch => not switch.is_open)
@@ -237,9 +243,10 @@ fn is_good_advice(advice: Hint, current: Trip) -> Bool {
   match advice {
     :hurry => gains_ground(current, :wait)
     :flip_past => gains_ground(current, :flip)
-    :feed_gate =>
-      next_gate?.side == current.gravity and flipped.purse.loose.size > current.purse.loose.size
-    :change_side => next_gate?.side == flipped.gravity
+    :feed_gate => next_gate?.side == current.gravity
+      and flipped.purse.loose.size > current.purse.loose.size
+      and can_feed_gate(current)
+    :change_side => next_gate?.side == flipped.gravity and can_feed_gate(current)
     :go_back => caught_by_holding_back(current).any(kind => money_behind(current).has(kind))
     :enter_shop => next_gate is none
     :first_flip => flipped.gravity is :ceiling
@@ -250,6 +257,16 @@ fn expect_good_advice(week: Week, seed: u64, is_rich: Bool = false) {
   for current in bot.wild_and_abandoned_trip(week, seed, is_rich) {
     shown = hint(current)
     if shown is some(advice) { expect is_good_advice(advice, current) }
+
+    // A gate that can be fed from here asks for it, unless the shutter is more pressing.
+    middle = current.child.body.column() + 1
+    is_at_belt = current.arcade.switches.any(
+      switch => not switch.is_open and switch.belt().column <= middle < switch.plate().column
+    )
+    has_coin = current.purse.pockets.any(kind => kind.cents < 100)
+    if is_at_belt and has_coin and shown?.is_urgent != true and not has_gate_hint(current) {
+      expect not can_feed_gate(current)
+    }
 
     // Money that can be saved is pointed out, unless there's something more pressing.
     is_free = shown is none | some(:enter_shop | :first_flip)
