@@ -1,7 +1,7 @@
 # Notes
 
 ## Open questions about the spec
-None.
+- Should "Flip" show even when that flip would bring no coin to the belt? Light coins, such as 10¢, 5¢ and 10¢, fall beside a child who's at the gate, and are all caught again. Rule 14 forbids the hint there, so for now there's none, though the child still has to flip to get on. Once they have, "Spill coins" shows as usual.
 
 ## Rules that must always hold
 1. My money never appears or vanishes: pockets, air, ground and lost behind add up to what I started the week with.
@@ -17,6 +17,7 @@ None.
 11. I can use only toys that I've paid for, and only as often as they allow. None takes money through a wall, or opens a switch that lacks the weight.
 12. The magnet takes only coins, from three cells at most, and only while I have the robot with me. Without the robot, it changes nothing about a trip.
 13. The magnet never takes a coin from the columns of a shut gate's belt or plate.
+14. A hint never asks for what can't work. Doubling back when I'm told to catches money, and spilling for a gate when I'm told to, with coins next out, brings a coin to its belt or plate.
 
 ## Other rules that a player would notice
 - Every flip, in either direction, starts a somersault of 0.75 seconds. The child is upright when it ends, even if that's on the ceiling.
@@ -31,8 +32,9 @@ None.
 - An open switch stays open when the weight comes off, so the player can take the money back, and a gate never shuts on the child.
 - A child whom the shutter catches starts that week again.
 - Money is lost when the shutter reaches it. The shutter is slower than a walk, but never more than 36 columns behind.
-- A hint never asks for what can't work. With the shutter near, it says to swoop if the way is clear, and to flip if that would clear it. Those two hints are red, and no other is.
+- With the shutter near, a hint says to swoop if the way is clear, and to flip if that would clear it. Those two hints are red, and no other is.
 - A shut gate's two hints show only while the child's middle column is one of its belt's columns, at any height. "Spill coins" needs a coin in the pockets. "Flip" needs one there, or loose in the columns of that belt or its plate. Bills don't count.
+- When the next piece out is a coin, a gate's hint also needs obeying it to bring a coin to the belt or plate, before the shutter takes the child. That means one flip, or two taps with any gap up to a quarter of a second, and no other key.
 - A hint that doesn't apply gives way to the next that does, or to a blank line. Their order is the shutter, a gate, money behind, the shop's door and the first flip.
 - "Double back" shows when a piece is more than three columns behind, and holding ← with no other key would catch some piece to the child's left before the shutter takes that piece or the child.
 - The trip ends when the child touches the counter upright. Money that's still loose then can't be spent, and counts as lost.

@@ -46,7 +46,7 @@ pub fn hint(current: Trip) -> Hint? {
   }
 
   for switch in current.arcade.switches {
-    if asks_for_coins(switch, current) {
+    if asks_for_coins(switch, current) and not would_spill_in_vain(switch, current) {
       return if switch.side == current.gravity { :feed_gate } else { :change_side }
     }
   }
@@ -64,6 +64,18 @@ fn asks_for_coins(switch: Switch, current: Trip) -> Bool {
   // A flip also brings down the coins that are already out.
   switch.side != current.gravity
     and current.purse.loose.any(piece => not piece.kind.is_paper() and switch.is_waiting_for(piece))
+}
+
+// Whether a coin is next out, and still none would get to the belt or the plate. It may fall back
+// into the child's hands, miss the belt or land too late.
+fn would_spill_in_vain(switch: Switch, current: Trip) -> Bool {
+  next_out = current.purse.pockets.last() else return false
+  if next_out.is_paper() { return false }
+  if switch.side == current.gravity {
+    not foresight.tapping_twice_feeds(switch, current)
+  } else {
+    not foresight.flipping_feeds(switch, current)
+  }
 }
 
 // Whether the child could go forward after falling toward `side`. A gap on the way doesn't count,

@@ -12,8 +12,11 @@ fn hint_after(ticks: Int, take current: Trip) -> Hint? {
 }
 
 test "a shut gate says which side its belt is on, even when the shutter is near" {
-  (side, expected) = each((Side.floor, Hint.feed_gate), (Side.ceiling, Hint.change_side))
-  current = Trip.new(Arcade { switches: [Switch(50, side, 5)], shop_column: 200 }, [:dime])
+  (side, coin, expected) = each(
+    (Side.floor, Kind.dime, Hint.feed_gate),
+    (Side.ceiling, Kind.half_dollar, Hint.change_side),
+  )
+  current = Trip.new(Arcade { switches: [Switch(50, side, 5)], shop_column: 200 }, [coin])
   expect hint_after(each(0, 150), current) == expected
 }
 
@@ -185,6 +188,12 @@ fn obeying_brings_coin(take current: Trip, gap: Int = bot.ticks_per_key) -> Bool
 
 test "a child isn't told to flip for light coins that would fall back into their hands" {
   current = against_gate([:dime, :nickel, :dime], :ceiling)
+  expect not obeying_brings_coin(current) and not has_gate_hint(current)
+}
+
+test "a child isn't told to flip for a lone dime that they'd catch again" {
+  var current = Trip.new(Arcade { switches: [Switch(50, :ceiling, 5)], shop_column: 200 }, [:dime])
+  for _ in 0..each(0, 150) { current.tick() }
   expect not obeying_brings_coin(current) and not has_gate_hint(current)
 }
 
