@@ -15,7 +15,7 @@ pub fn Kind.is_paper(self) -> Bool { self is :one_dollar | :five_dollars }
 
 // A piece of money that's in the air or on the ground. `serial` is how many spills came before its
 // own, which tells it from others of its kind.
-pub data Loose { kind: Kind, body: Body, serial: Size = 0 }
+pub data Loose { kind: Kind, body: Body, serial: Int = 0 }
 
 const largest_first: [Kind; 6] = [
   :five_dollars,

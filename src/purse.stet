@@ -85,8 +85,12 @@ pub fn Purse.catch_where(edit self, is_caught: fn(Loose) -> Bool) {
   claim @loose == (old @loose).filter(piece => not is_caught(piece))
   claim @lost == old @lost
 
-  caught = take_where(edit @loose, is_caught)
-  @pockets.append(caught.map(piece => piece.kind))
+  var kept = List<Loose>()
+  for piece in @loose {
+    if is_caught(piece) { @pockets.push(piece.kind) } else { kept.push(piece) }
+  }
+
+  @loose = kept
 }
 
 // Gives up every loose piece that's in this column or to its left.
@@ -96,8 +100,8 @@ pub fn Purse.lose_behind(edit self, column: Int) {
   claim @loose == (old @loose).filter(piece => piece.body.column() > column)
   claim every piece in @loose { (old @loose).has(piece) }
 
-  behind = take_where(edit @loose, piece => piece.body.column() <= column)
-  @lost.append(behind)
+  @lost.append(@loose.filter(piece => piece.body.column() <= column))
+  @loose.retain(piece => piece.body.column() > column)
 }
 
 pub fn Purse.move_loose(edit self, moved: fn(Loose) -> Body) {
@@ -106,17 +110,4 @@ pub fn Purse.move_loose(edit self, moved: fn(Loose) -> Body) {
   claim @loose.map(piece => piece.kind) == (old @loose).map(piece => piece.kind)
 
   for edit piece in @loose { piece.body = moved(piece) }
-}
-
-fn take_where(edit loose: List<Loose>, is_taken: fn(Loose) -> Bool) -> List<Loose> {
-  claim result.sum(piece => piece.kind.cents) + loose.sum(piece => piece.kind.cents)
-    == (old loose).sum(piece => piece.kind.cents)
-
-  var taken = List<Loose>(), kept = List<Loose>()
-  for piece in loose {
-    if is_taken(piece) { taken.push(piece) } else { kept.push(piece) }
-  }
-
-  loose = kept
-  taken
 }
