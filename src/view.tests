@@ -660,6 +660,38 @@ test "the magnet works from the week after the robot is paid for, and not if it'
   expect player.catching_distance() == columns
 }
 
+// Types a route, with five ticks after each key. `F` is Space, `a` is ← and `.` is no key.
+fn Player.follow(edit self, route: Str) {
+  for letter in route.chars {
+    if letter != '.' {
+      @press(if letter == 'F' { " " } else { "{letter}" })
+    }
+
+    @wait(5)
+  }
+}
+
+test "a player who flips when a gate says to sees 11 g on its plate, with the robot or without" {
+  var player = setting_off()
+  player.go_to_counter(1000)
+  if each(false, true) { player.choose(:robot) }
+  player.press("n\r")
+  player.follow("................F............................F.........F............")
+  expect player.screen().contains("Next out o 5¢ 5g    @ 50¢ 11g  © 25¢ 6g")
+  expect player.screen().contains("Flip, and let the coins fall on it.")
+  player.follow("F.........")
+  expect player.screen().contains(" 11/15g ")
+}
+
+test "the hint's line is blank once it's too late to double back" {
+  var player = setting_off()
+  player.follow("F...........")
+  expect player.screen().lines()[21].contains("Double back with ←")
+  player.follow("...")
+  expect player.screen().lines()[21].is_blank()
+  expect player.game.trip.purse.tally().on_ground == 100
+}
+
 test "a new game has no magnet, after one in which the robot was owned" {
   var player = after_buying_everything()
   player.press("\r{each(1..=4)}")
