@@ -6,6 +6,8 @@ Gates open when enough weight lies on their plates, so spill heavy coins onto th
 
 The tin robot has a magnet, which needs no key and never runs out. While the robot is with you and you're upright, you catch coins from three cells away instead of one. It doesn't draw bills, coins in the columns of a shut gate's belt or plate, or coins with a wall in their way.
 
+A line of hints says what to do next, and keeps quiet about what wouldn't work. There's one limit: a gate's hints count a coin in your pockets even if bills would spill before it. So look at "Next out" before you tap, or you may throw out only bills.
+
     stet build && tmp/main
 
 It needs a terminal of at least 80 by 24.
@@ -42,6 +44,7 @@ It needs a terminal of at least 80 by 24.
 - **The magnet.** It works only while the child is upright and has the robot. It's off while the robot is out at a gate, and on again in the tick after it comes back.
   - It takes only coins, from three cells at most, and only if they could get to the child in three steps without entering a wall or slipping between two corners.
   - It leaves any coin in the columns of a shut gate's belt or plate, at any height, in the air or at rest. It takes every other coin within three cells that has only open space between it and the child.
+- **A gate's hints.** They show only while the child's middle column is one of a shut gate's belt's columns. "Spill coins" needs gravity to pull toward that belt, and a coin in the pockets. "Flip" needs it to pull away, and a coin in the pockets, or loose in the columns of that belt or its plate. That they show at all, and that obeying them works, is only tested.
 - **The end of a trip.** The shop opens when the child touches the counter upright, and never otherwise. Until then, the child is shut in if the shutter reaches them, and in no other way. The shutter is never more than 36 columns behind.
 - **The shop.** Its budget is exactly what's in the pockets. An item can be added if and only if it wasn't bought in an earlier week and the money covers it, and can always be put back for its whole price. Neither changes which other items are in the basket. The basket never holds two of an item or costs more than the budget, and it's what goes home. No item is bought twice in a game.
 - **Questions.** Asking whether to quit or restart pauses any play. Unless the answer is yes, the week, the trip, the basket, the selected item and what's been bought stay as they were while the question is open, and as it closes. It's only tested that Y alone means yes, that N and Esc say no and do nothing more, and that the game doesn't quit without a yes.
@@ -54,7 +57,10 @@ The proofs cover what each action does, such as a flip, a tick or starting a wee
 - That two taps at a gate, or a flip onto its belt, still feed it when the child has the magnet.
 - That a piece isn't lost in the very tick when it spills.
 - That every week can be finished with every cent and no toy's key, at four keys a second, both with the robot's magnet and without. A search finds the keys, and they're played with every sum of change that the week could start with.
-- That what a hint says can be done, at every moment of random play, and that a swoop or a flip which it suggests near the shutter gains ground. That just those two warnings are red.
+- The hints, by obeying them at every moment of random play. That just the two warnings about the shutter are red.
+  - Holding ← when told to catches money that was behind. With a coin next out, flipping or tapping twice when a gate says to brings a coin to its belt or plate. The game plays each of these ahead before it gives the hint.
+  - Those hints do show where they'd work, unless there's a more pressing one.
+  - A swoop or a flip that's suggested near the shutter gains ground.
 - What each key does, including when Q and R ask and which week R restarts, how long a tick is, and that a pause stops a toy's clock.
 - That the game waits after Ctrl-Z, and while the terminal is too small.
 - The screens. Along a beginner's route through each week, the money, the child and the walls are checked to be drawn where the rules have them. So are the toys at work, in a scene for each. Decoration isn't checked.
@@ -70,5 +76,6 @@ A check at run time also makes sure that nothing moves more than one cell in a t
 | toys, robot, magnet | The toys' uses and clocks, the robot's walk, and what its magnet draws |
 | trip, weeks, shop, game | One trip's rules, the four layouts, the basket, and the order they come in |
 | accounts | What the finished weeks spent, lost, left and bought |
-| screens, title, scene, scenery, status, hints, counter, paint | Drawing |
+| hints, foresight | Which hint to give, and playing a trip ahead to see whether it would work |
+| screens, title, scene, scenery, status, counter, paint | Drawing |
 | view, main | The keys, the clock and the terminal |
