@@ -86,7 +86,10 @@ pub fn Purse.catch_where(edit self, is_caught: fn(Loose) -> Bool) {
   claim @lost == old @lost
 
   var kept = List<Loose>()
-  for piece in @loose {
+  for at, piece in @loose {
+    invariant @pockets.sum(kind => kind.cents) + kept.sum(seen => seen.kind.cents)
+      == (old @pockets).sum(kind => kind.cents) + @loose[..at].sum(seen => seen.kind.cents)
+
     if is_caught(piece) { @pockets.push(piece.kind) } else { kept.push(piece) }
   }
 
@@ -100,6 +103,7 @@ pub fn Purse.lose_behind(edit self, column: Int) {
   claim @loose == (old @loose).filter(piece => piece.body.column() > column)
   claim every piece in @loose { (old @loose).has(piece) }
 
+  proof filter_sum(@loose, piece => piece.body.column() <= column, piece => piece.kind.cents)
   @lost.append(@loose.filter(piece => piece.body.column() <= column))
   @loose.retain(piece => piece.body.column() > column)
 }
