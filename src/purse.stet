@@ -103,7 +103,6 @@ pub fn Purse.lose_behind(edit self, column: Int) {
   claim @loose == (old @loose).filter(piece => piece.body.column() > column)
   claim every piece in @loose { (old @loose).has(piece) }
 
-  proof filter_sum(@loose, piece => piece.body.column() <= column, piece => piece.kind.cents)
   @lost.append(@loose.filter(piece => piece.body.column() <= column))
   @loose.retain(piece => piece.body.column() > column)
 }
