@@ -1,31 +1,22 @@
 # Notes
 
-## Open questions about the spec
-- Should "Flip" show even when that flip would bring no coin to the belt? Light coins, such as 10¢, 5¢ and 10¢, fall beside a child who's at the gate, and are all caught again. Rule 14 forbids the hint there, so for now there's none, though the child still has to flip to get on. Once they have, "Spill coins" shows as usual.
-
 ## Rules that must always hold
-1. My money never appears or vanishes: pockets, air, ground and lost behind add up to what I started the week with.
-2. The last piece that I pocketed is the first to spill.
-3. Every flip spills money if I have any, and nothing spills while I'm upright.
-4. A switch opens when enough weight really lies on it, of money or the robot, and never otherwise. What the money is worth doesn't count.
+1. My money never appears or vanishes. In a week, pockets, air, ground and lost behind add up to what I started it with. Over a game, my $10 a week equals what I've spent, plus what never reached a counter, plus what I still have.
+2. Every flip spills money if I have any, and the last piece that I pocketed is the first to spill. Nothing spills while I'm upright.
+3. A switch opens when enough weight really lies on it, of money or the robot, and never otherwise. What the money is worth doesn't count.
+4. Neither I nor my money ever goes through a wall or a shut gate, even with a toy or the magnet. While a gate is shut, none of my money gets beyond its plate.
 5. I can buy whatever the money that I brought to the counter covers, and no more, but each item only once a game.
-6. Neither I nor my money ever goes through a wall or a shut gate.
-7. Every week can be finished without losing a cent, using no toy's key, with change or without, and with the robot or without.
-8. While a gate is shut, none of my money gets beyond its plate.
+6. I can use only toys that I've paid for, and only as often as they allow.
+7. The magnet takes only coins, from three cells at most, and only while I have the robot with me. It never takes one from the columns of a shut gate's belt or plate.
+8. Every week can be finished without losing a cent, using no toy's key, with change or without, and with the robot or without.
 9. From when a question is asked until I say yes, my trip, my basket and what I've bought don't change, and saying no leaves them as they were.
-10. Over a game, my $10 a week always equals what I've spent, plus what never reached a counter, plus what I still have.
-11. I can use only toys that I've paid for, and only as often as they allow. None takes money through a wall, or opens a switch that lacks the weight.
-12. The magnet takes only coins, from three cells at most, and only while I have the robot with me. Without the robot, it changes nothing about a trip.
-13. The magnet never takes a coin from the columns of a shut gate's belt or plate.
-14. A hint never asks for what can't work. Doubling back when I'm told to catches money, and spilling for a gate when I'm told to, with coins next out, brings a coin to its belt or plate.
+10. A hint never asks for what can't work. Doubling back when I'm told to catches money, and spilling for a gate when I'm told to, with coins next out, brings a coin to its belt or plate.
 
 ## Other rules that a player would notice
 - Every flip, in either direction, starts a somersault of 0.75 seconds. The child is upright when it ends, even if that's on the ceiling.
 - A flip during a somersault starts it again, and spills another piece at once.
 - An upside-down child catches nothing. An upright one catches whatever is within one cell.
-- While the robot is with an upright child, its magnet also catches coins from three cells on every side, corners included. It needs no key and never runs out. It's off while the robot is out at a gate, and works again in the tick after it comes back.
-- While a gate is shut, the magnet leaves every coin in the columns from the start of its belt to the end of its plate, at any height, in the air or at rest. Such a coin is still caught from one cell.
-- The magnet doesn't work through walls. It needs a clear way: the coin has to get to the child in three steps of one cell, straight or diagonal, each toward the child. It can round a corner, but not enter a wall or a shut gate, or slip between two corners.
+- While the robot is with an upright child, its magnet also catches coins from three cells on every side, corners included. A coin has to get to the child in three steps of one cell, straight or diagonal, each toward the child, so it can round a corner. One that the magnet leaves is still caught from one cell. The magnet needs no key and never runs out. It's off while the robot is out at a gate, and works again in the tick after it comes back.
 - Pieces that are caught at the same moment, by magnet or by hand, are pocketed in the order that they spilled.
 - A shut gate ends one cell short of its belt. Money passes through that slot, and the child can't. The belt moves what's in the slot, whichever way gravity pulls.
 - A shut switch has a backstop, a thin gray line from floor to ceiling in the column just after its plate. It stops money as any wall does, and goes when the gate opens. Touching it puts no weight on the plate. A bill may flutter back from it.

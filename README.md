@@ -6,7 +6,7 @@ Gates open when enough weight lies on their plates, so spill heavy coins onto th
 
 The tin robot has a magnet, which needs no key and never runs out. While the robot is with you and you're upright, you catch coins from three cells away instead of one. It doesn't draw bills, coins in the columns of a shut gate's belt or plate, or coins with a wall in their way.
 
-A line of hints says what to do next, and keeps quiet about what wouldn't work. There's one limit: a gate's hints count a coin in your pockets even if bills would spill before it. So look at "Next out" before you tap, or you may throw out only bills.
+A line of hints says what to do next, and keeps quiet about what wouldn't work. There's one limit: a gate's hints count a coin in your pockets even if bills would spill before it. So look at "Next out" before you tap, or you may throw out only bills. "Flip" stays quiet when that flip would bring no coin to the belt, but if you're on the wrong side of a shut gate, you still have to flip.
 
     stet build && tmp/main
 
