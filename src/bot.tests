@@ -27,17 +27,18 @@ pub fn play(edit attempt: Trip, key: Key) {
   }
 }
 
-// Plays a route, in which `F` is Space, `a` is ← and `.` is no key.
-pub fn follow(take attempt: Trip, route: Str) -> Trip {
-  for letter in route.chars {
-    play(edit attempt, match letter {
-      'F' => :flip
-      'a' => :back
-      '.' => :wait
-      else => panic("a route can't have {letter}")
-    })
-  }
+// Returns a route's keys. `F` is Space, `a` is ← and `.` is no key.
+pub fn read_route(route: Str) -> List<Key> {
+  route.char_list().map(letter => match letter {
+    'F' => Key.flip
+    'a' => :back
+    '.' => :wait
+    else => panic("a route can't have {letter}")
+  })
+}
 
+pub fn follow(take attempt: Trip, route: Str) -> Trip {
+  for key in read_route(route) { play(edit attempt, key) }
   attempt
 }
 

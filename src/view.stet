@@ -6,7 +6,7 @@ import ./screens
 import ./toys { Toy }
 import ./weeks { Week }
 
-const tick_time = 50ms
+pub const tick_time = 50ms
 
 // This runs again after every key or timer, so it changes the state only inside a handler.
 pub fn show(edit game: Game) {

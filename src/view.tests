@@ -2,50 +2,14 @@ import extra/tui { Event }
 import ./arcade { Arcade, cabinet }
 import ./game { replace_trip, tick_trip }
 import ./money
+import ./player {
+  Interruption, Player, after_buying_everything, after_buying_yo_yo_and_gumball, ready_for,
+  setting_off,
+}
 import ./shop { Item }
 import ./space { Side }
 import ./switches { Switch }
-import ./trip { Trip, lay_down, midway, near_counter }
-
-// A Session runs the view with no terminal.
-type Player {
-  game: Game = Game.new(),
-  session: ui.Session = ui.Session.new((80, 24)),
-  suspensions: Int = 0,
-}
-
-fn Player.screen(edit self) -> Text {
-  edit game = @game
-  frame = @session.render((edit provider) => with ui.View = edit provider { show(edit game) })
-
-  // This is where main would suspend the program. The view gets no keys until it has.
-  if @session.take_hand_over() { @suspensions += 1 }
-  frame.text()
-}
-
-fn Player.press(edit self, keys: Str) {
-  @session.send_keys(keys)
-  _ = @screen()
-}
-
-fn Player.send(edit self, key: Event) {
-  @session.send_event(key)
-  _ = @screen()
-}
-
-fn Player.wait(edit self, ticks: Int) {
-  _ = @screen()
-  for _ in 0..ticks {
-    @session.advance(tick_time)
-    _ = @screen()
-  }
-}
-
-fn setting_off() -> Player {
-  var player = Player {}
-  player.press("\r\r")
-  player
-}
+import ./trip { Trip, lay_down, midway }
 
 test "a flip puts the child on the ceiling, head down" {
   var player = setting_off()
@@ -216,12 +180,6 @@ test "a child whom the shutter catches starts the week again" {
   expect player.game.trip == Game.new().trip and player.game.phase is :ready
 }
 
-// Walks straight to the counter with this much of the week's money.
-fn Player.go_to_counter(edit self, cents: Int = 225) {
-  replace_trip(edit @game, near_counter(@game.trip.purse.starting_cents, cents))
-  @wait(15)
-}
-
 test "the shop sells only what the money at the counter covers" {
   var player = setting_off()
   player.go_to_counter()
@@ -263,45 +221,6 @@ test "a digit on the title screen starts at that week" {
   player.press("{digit}")
   expect player.screen().contains("Week {digit}: {title}")
   expect player.game.trip.arcade == Week.all[digit - 1].arcade()
-}
-
-// Plays from the title screen until `week` is ready to start, buying a gumball in the first shop.
-fn ready_for(week: Week) -> Player {
-  var player = Player {}
-  player.press("\r")
-  for _ in 0..Int(week) {
-    player.press("\r")
-    player.go_to_counter()
-    player.press("\rn")
-  }
-
-  expect player.game.week == week and player.game.hauls.size == Int(week)
-  player
-}
-
-type Interruption = playing | paused | shut_in | shopping
-
-// Sets off, and plays on until the game is in that phase.
-fn Player.play_until(edit self, interruption: Interruption) {
-  @press("\r ")
-  @wait(3)
-  match interruption {
-    :playing => expect @game.phase is :playing
-    :paused => {
-      @press("p")
-      expect @game.phase is :paused
-    }
-    :shut_in => {
-      while @game.trip.ending() is none { tick_trip(edit @game) }
-      @wait(1)
-      expect @game.phase is :shut_in
-    }
-    :shopping => {
-      @go_to_counter()
-      @press("s\r")
-      expect @game.phase is :shopping(_)
-    }
-  }
 }
 
 test "R and Y restart the week that's being played, and keep what earlier weeks bought" {
@@ -460,26 +379,6 @@ test "the weeks follow each other, and end at home with what was bought" {
   expect player.screen().contains("Gumball, Jawbreaker")
   player.press("\r")
   expect player.game == Game.new()
-}
-
-// Sets off, brings this much to the counter, and pays for these items.
-fn Player.finish_week(edit self, cents: Int, items: [Item]) {
-  @press("\r")
-  @go_to_counter(cents)
-  for item in items { @choose(item) }
-  @press("n")
-}
-
-fn Player.choose(edit self, item: Item) {
-  while @game.selected != item { @press("s") }
-  @press("\r")
-}
-
-fn after_buying_yo_yo_and_gumball() -> Player {
-  var player = Player {}
-  player.press("\r")
-  player.finish_week(900, [:yo_yo, :gumball])
-  player
 }
 
 test "change goes under the usual $10, and counts in the week's starting sum" {
@@ -660,17 +559,6 @@ test "the magnet works from the week after the robot is paid for, and not if it'
   expect player.catching_distance() == columns
 }
 
-// Types a route, with five ticks after each key. `F` is Space, `a` is ← and `.` is no key.
-fn Player.follow(edit self, route: Str) {
-  for letter in route.chars {
-    if letter != '.' {
-      @press(if letter == 'F' { " " } else { "{letter}" })
-    }
-
-    @wait(5)
-  }
-}
-
 test "a player who flips when a gate says to sees 11 g on its plate, with the robot or without" {
   var player = setting_off()
   player.go_to_counter(1000)
@@ -719,21 +607,6 @@ test "change of $29.90 makes 30 pieces, and Next out accounts for them all" {
 test "the title screen gives the aim" {
   var player = Player {}
   expect player.screen().contains("own all eight items.")
-}
-
-fn after_buying_everything() -> Player {
-  var player = after_buying_yo_yo_and_gumball()
-  player.finish_week(1200, [:robot, :comic])
-  expect player.screen().contains("Pockets $12.50")
-  player.finish_week(1250, [:kite, :stickers, :jawbreaker])
-  expect player.screen().contains("Pockets $11.15")
-  player.finish_week(615, [:squirt_gun])
-  player
-}
-
-// The lines that aren't blank, with their words one space apart.
-fn Player.wording(edit self) -> List<Text> {
-  @screen().lines().filter(line => not line.is_blank()).map(line => line.words().list().join(" "))
 }
 
 test "the last screen accounts for each week and the whole game, and celebrates all eight" {
