@@ -145,3 +145,10 @@ pub fn after_buying_everything() -> Player {
   player.finish_week(615, [:squirt_gun])
   player
 }
+
+// A key that the screen listens for, and how many ticks to wait after it.
+pub data Press { choice: u8, pause: Int } where 0 <= pause <= 12
+
+pub fn Player.keys_but_yes(self) -> List<Event> {
+  @session.active_events().filter(event => event is not :key(:char('y' | 'Y'), _))
+}

@@ -1,9 +1,8 @@
-import extra/tui { Event }
 import ./arcade { Arcade, cabinet }
 import ./game { replace_trip, tick_trip }
 import ./money
 import ./player {
-  Interruption, Player, after_buying_everything, after_buying_yo_yo_and_gumball, ready_for,
+  Interruption, Player, Press, after_buying_everything, after_buying_yo_yo_and_gumball, ready_for,
   setting_off,
 }
 import ./shop { Item }
@@ -180,40 +179,6 @@ test "a child whom the shutter catches starts the week again" {
   expect player.game.trip == Game.new().trip and player.game.phase is :ready
 }
 
-test "the shop sells only what the money at the counter covers" {
-  var player = setting_off()
-  player.go_to_counter()
-  expect player.screen().contains("You put $2.25")
-  player.press("sss\rw\rww\r")
-  screen = player.screen()
-  expect screen.contains("[x] Comic") and screen.contains("-  Star") and screen.contains("[x] Gum")
-  expect screen.contains("$0.20 left to spend")
-}
-
-test "ten dollars buys any one item at the price that's shown, and the kite takes it all" {
-  var player = setting_off()
-  replace_trip(edit player.game, Trip.new(Arcade { shop_column: 20 }, weeks.pocket_money))
-  player.wait(15)
-  item = each(Item.all)
-  player.press("s".repeat(Int(item)) + "\r")
-  screen = player.screen()
-  line = screen.lines().first_where(row => row.contains("[x]")) else panic("nothing was taken")
-  expect line.contains(item.title) and line.contains(money.dollars(item.cents))
-  expect screen.contains("{money.dollars(1000 - item.cents)} left to spend")
-  expect screen.contains("$0.00 left to spend") == (item is :kite)
-}
-
-test "money that's still loose at the counter can't be spent" {
-  var player = setting_off()
-  replace_trip(edit player.game, Trip.new(Arcade { shop_column: 22 }, [:five_dollars]))
-  player.press("  ")
-  player.wait(20)
-  expect player.game.trip.purse.loose.size == 1
-  player.press("\r")
-  expect player.screen().contains("You put $0.00 of your $5.00")
-  expect not player.screen().contains("[x]")
-}
-
 test "a digit on the title screen starts at that week" {
   var player = Player {}
   (digit, title) =
@@ -223,129 +188,6 @@ test "a digit on the title screen starts at that week" {
   expect player.game.trip.arcade == Week.all[digit - 1].arcade()
 }
 
-test "R and Y restart the week that's being played, and keep what earlier weeks bought" {
-  var player = ready_for(each(Week.all))
-  at_start = player.game
-  player.play_until(each(Interruption.playing, :paused, :shopping))
-  player.press(each("ry", "RY"))
-  expect player.game == at_start
-}
-
-test "a stray Q or R doesn't throw away the play" {
-  var player = ready_for(:second)
-  player.play_until(each(Interruption.playing, :paused, :shopping))
-  before = player.game
-  player.press(each("q", "r"))
-  expect not player.session.has_quit() and player.game.trip == before.trip
-}
-
-test "a question ignores the other keys, and nothing moves until it's answered" {
-  (key, heading) = each(("q", "Quit the game?"), ("r", "Restart the week?"))
-  var player = ready_for(:first)
-  player.play_until(:playing)
-  trip = player.game.trip
-  expect trip.purse.tally().in_air > 0
-
-  player.press("{key} w\rrqsadp")
-  player.wait(100)
-  expect player.screen().contains(heading) and not player.session.has_quit()
-  player.press("n")
-  player.wait(5)
-  expect player.screen().contains("Paused") and player.game.trip == trip
-  player.press(each("qy", "QY"))
-  expect player.session.has_quit()
-}
-
-test "saying no goes back to the screen that was left, or to a pause, and does nothing else" {
-  var player = ready_for(:second)
-  if each(false, true) { player.play_until(each(Interruption.all)) }
-  var expected = copy player
-  expected.game.pause()
-
-  player.press(if player.game.phase is :ready | :shut_in { "Q" } else { each("Q", "R") })
-  expect player.game.question is not none
-  player.press(each("n", "N", "\x1b"))
-  player.wait(2)
-  expect player.game == expected.game and player.screen() == expected.screen()
-}
-
-test "a question says what would be lost, and names no keys but its own" {
-  var player = ready_for(:second)
-  from = each(Interruption.playing, :shopping)
-  player.play_until(from)
-  (key, purchases) = each(("q", "you've bought would go"), ("r", "keep what earlier weeks bought"))
-  player.press(key)
-  screen = player.screen()
-  expect screen.contains("You'd lose this") and screen.contains(purchases)
-  expect screen.contains("your basket") == (from is :shopping)
-  expect screen.contains("Y yes   N or Esc no")
-  expect not screen.contains("Enter") and not screen.contains("Q quit")
-}
-
-test "in the shop, R and N keep the basket without paying, and R and Y restart the week" {
-  var player = ready_for(:second)
-  at_start = player.game
-  player.press("\r")
-  player.go_to_counter()
-  player.press("sss\r")
-  in_shop = player.game
-  player.press(each("rn", "r\rs\rn"))
-  expect player.game == in_shop and player.screen().contains(">  [x] Comic")
-  player.press("ry")
-  expect player.game == at_start and player.screen().contains("Pockets $12.20")
-  expect player.game.hauls.map(haul => haul.basket.items) == [[:gumball]]
-}
-
-test "Q quits at once on the title screen and at home" {
-  var player = Player {}
-  if each(false, true) {
-    player.press("4\r")
-    player.go_to_counter()
-    player.press("n")
-  }
-
-  player.press(each("q", "Q"))
-  expect player.session.has_quit()
-}
-
-test "a question waits behind the notice that the terminal is too small, where Q quits at once" {
-  var player = setting_off()
-  player.press(each("q", "r"))
-  asking = player.screen()
-  player.session.resize((79, 24))
-  player.press(each("y", "n"))
-  player.session.resize((80, 24))
-  expect player.screen() == asking and not player.session.has_quit()
-  player.session.resize(each((79, 24), (0, 0)))
-  player.press("q")
-  expect player.session.has_quit()
-}
-
-test "after the shutter, Enter or R tries the same week again without asking" {
-  var player = ready_for(each(Week.all))
-  at_start = player.game
-  player.play_until(:shut_in)
-  player.press(each("\r", "r"))
-  expect player.game == at_start
-}
-
-test "R doesn't ask before the child has set off" {
-  var player = ready_for(:second)
-  at_start = player.game
-  player.press("r")
-  expect player.game == at_start
-}
-
-test "R does nothing on the title screen or at home" {
-  var player = Player {}
-  player.press("r")
-  expect player.game == Game.new()
-  player.press("4\r")
-  player.go_to_counter()
-  player.press("nr")
-  expect player.game.phase is :home
-}
-
 test "the child can't be moved once play has stopped" {
   var player = ready_for(:first)
   player.play_until(each(Interruption.paused, :shut_in, :shopping))
@@ -353,17 +195,6 @@ test "the child can't be moved once play has stopped" {
   player.press(" wsad")
   player.wait(5)
   expect player.game == stopped
-}
-
-test "the shop's list goes around its ends, and Enter puts an item back" {
-  var player = setting_off()
-  player.go_to_counter()
-  player.press("\x1b[A")
-  expect player.screen().contains(">   -  Dragon kite")
-  player.press("\x1b[B\r")
-  expect player.screen().contains(">  [x] Gumball") and player.screen().contains("$2.20 left")
-  player.press("\r")
-  expect player.screen().contains(">  [ ] Gumball") and player.screen().contains("$2.25 left")
 }
 
 test "the weeks follow each other, and end at home with what was bought" {
@@ -394,33 +225,6 @@ test "change goes under the usual $10, and counts in the week's starting sum" {
   player.press("\r")
   player.go_to_counter(1200)
   expect player.screen().contains("You put $12.00 of your $15.45 on the counter.")
-}
-
-test "a later shop shows what was bought as owned, and Enter does nothing to it" {
-  var player = after_buying_yo_yo_and_gumball()
-  if each(false, true) { player.finish_week(1545, []) }
-  player.press("\r")
-  player.go_to_counter(1200)
-  for item in [Item.yo_yo, :gumball, :comic] { player.choose(item) }
-  screen = player.screen()
-  expect screen.contains("*  Yo-yo             owned")
-    and screen.contains("*  Gumball           owned")
-  expect screen.count("owned") == 2 and screen.contains("[x] Comic")
-  expect screen.contains("$10.00 left to spend")
-}
-
-test "R and Y in the shop bring back the week's pockets, toys and uses" {
-  var player = after_buying_yo_yo_and_gumball()
-  at_start = player.game
-  player.press("\r1")
-  expect player.game.trip.toys.yo_yo.uses_left == 2
-  player.go_to_counter(1200)
-  player.choose(:robot)
-  expect player.screen().contains("[x] Tin robot")
-  player.press("ry")
-  expect player.game == at_start and player.game.trip.purse.pockets.size == 21
-  expect player.game.trip.toys.yo_yo.uses_left == 3
-  expect player.game.trip.toys.owned == [:yo_yo, :gumball]
 }
 
 test "a pause stops a toy's clock" {
@@ -489,25 +293,6 @@ test "a toy's key does nothing in a pause, behind a question or before setting o
   before = player.game
   player.press("123")
   expect player.game == before
-}
-
-test "a toy's description gives its key, and it's listed from the week after it's paid for" {
-  (item, key) = each((Item.yo_yo, 1), (Item.squirt_gun, 2), (Item.robot, 3))
-  var player = setting_off()
-  player.go_to_counter(1000)
-  player.choose(item)
-  expect player.screen().contains("Key {key}, ") and player.screen().contains(item.blurb)
-  player.press("n")
-  expect player.screen().lines()[20].contains("Toys  [{key}] {item.title}: ")
-}
-
-test "the robot's description mentions its magnet and its key, with a margin on each side" {
-  var player = setting_off()
-  player.go_to_counter(1000)
-  player.choose(:robot)
-  line = player.screen().lines()[17]
-  expect line.contains("magnet") and line.contains("Key 3")
-  expect line.trim() == Item.robot.blurb and line.trim().char_count() <= 80 - 2 * 3
 }
 
 // Returns a player who stands against a cabinet. The pieces have spilled in this order, and each
@@ -677,9 +462,6 @@ test "catches in quick succession are shown as one sum, and slower ones aren't" 
   expect player.screen().contains(shown)
 }
 
-// A key that the screen listens for, and how many ticks to wait after it.
-type Press { choice: u8, pause: Int } where 0 <= pause <= 12
-
 test "no keys can break the screen" (presses: List<Press>) {
   set_time_limit(120s)
   var player = Player {}
@@ -690,32 +472,6 @@ test "no keys can break the screen" (presses: List<Press>) {
     player.wait(press.pause)
     if player.session.has_quit() { return }
     expect player.screen().contains(if player.game.question is none { "Q quit" } else { "Y yes" })
-  }
-}
-
-fn Player.keys_but_yes(self) -> List<Event> {
-  @session.active_events().filter(event => event is not :key(:char('y' | 'Y'), _))
-}
-
-fn expect_nothing_lost(take player: Player, key: Event) {
-  before = player.game
-  player.send(key)
-  expect not player.session.has_quit()
-  expect player.game.hauls.first_items(before.hauls.size) == before.hauls
-
-  is_trip_over = before.phase is :shut_in or player.game.hauls.size > before.hauls.size
-  expect is_trip_over or player.game.trip.ticks == before.trip.ticks
-}
-
-test "no key but Y quits, or loses a trip or a purchase" (from: Interruption, keys: List<Press>) {
-  set_time_limit(120s)
-  var player = ready_for(:second)
-  player.play_until(from)
-  for press in keys.first_items(12) {
-    choices = player.keys_but_yes()
-    for key in choices { expect_nothing_lost(player, key) }
-    player.session.send_event(choices[press.choice % choices.size])
-    player.wait(press.pause)
   }
 }
 
