@@ -1,7 +1,9 @@
 import extra/tui { Style }
 import ./arcade { Arcade }
 import ./bot
+import ./game { replace_trip }
 import ./money { Kind }
+import ./player { setting_off }
 import ./shop { Item }
 import ./switches { Switch }
 import ./trip { midway }
@@ -31,6 +33,24 @@ test "a hint is red if it warns of the shutter, and calm otherwise" (week: Week,
     color = if hint.text.starts_with(warning) { paint.red } else { paint.cyan }
     expect style_of(hint.text, current) == ink(color)
   }
+}
+
+test "the screen says where the money is, and what will spill next" {
+  var player = setting_off()
+  expect player.screen().contains("Next out © 25¢ 6g   @ 50¢ 11g  $ $1 1g")
+  player.press(" ")
+  expect player.screen().contains("Next out @ 50¢ 11g")
+  expect player.screen().contains("$9.75  +  air $0.25  +  ground $0.00  +  lost $0.00  =  $10.00")
+}
+
+test "the screen tells money in the air from money on the ground and money that's lost" {
+  var player = setting_off()
+  replace_trip(edit player.game, Trip.new(Arcade { shop_column: 200 }, [:one_dollar, :half_dollar]))
+  player.press(" ")
+  player.wait(20)
+  expect player.screen().contains("$0.00  +  air $1.00  +  ground $0.50  +  lost $0.00  =  $1.50")
+  player.wait(130)
+  expect player.screen().contains("$0.50  +  air $0.00  +  ground $0.00  +  lost $1.00  =  $1.50")
 }
 
 test "Next out lists 21 pieces, and with any more it ends by saying how many it left out" {

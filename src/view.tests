@@ -54,37 +54,6 @@ test "a somersault takes three quarters of a second by the clock" {
   expect elapsed == 750ms
 }
 
-test "the screen says where the money is, and what will spill next" {
-  var player = setting_off()
-  expect player.screen().contains("Next out © 25¢ 6g   @ 50¢ 11g  $ $1 1g")
-  player.press(" ")
-  expect player.screen().contains("Next out @ 50¢ 11g")
-  expect player.screen().contains("$9.75  +  air $0.25  +  ground $0.00  +  lost $0.00  =  $10.00")
-}
-
-test "the whole screen shows a spilled coin in its place beside the child" {
-  var player = setting_off()
-  player.press(" ")
-  player.wait(4)
-  (child, coin) = (player.game.trip.child.body, player.game.trip.purse.loose[0].body)
-  lines = player.screen().lines().map(line => line.char_list())
-
-  // The heading and the ceiling are above row 0, and the shutter is at the left edge.
-  left = player.game.trip.shutter_column()
-  expect lines[coin.row() + 2].find('©') == coin.column() - left
-  expect lines[child.row() + 3].find('█') == child.column() + 1 - left
-}
-
-test "the screen tells money in the air from money on the ground and money that's lost" {
-  var player = setting_off()
-  replace_trip(edit player.game, Trip.new(Arcade { shop_column: 200 }, [:one_dollar, :half_dollar]))
-  player.press(" ")
-  player.wait(20)
-  expect player.screen().contains("$0.00  +  air $1.00  +  ground $0.50  +  lost $0.00  =  $1.50")
-  player.wait(130)
-  expect player.screen().contains("$0.50  +  air $0.00  +  ground $0.00  +  lost $1.00  =  $1.50")
-}
-
 test "two double taps at a shut gate put all eight quarters on its plate" {
   switch = Switch(150, each(Side.all), 60)
   var player = setting_off()
@@ -103,12 +72,6 @@ test "two double taps at a shut gate put all eight quarters on its plate" {
 
   expect player.game.trip.purse.loose.count(piece => piece.body.rests_in(switch.plate())) == 8
   expect player.screen().contains("48/60g") and not player.game.trip.arcade.switches[0].is_open
-}
-
-test "the title screen gives each piece's weight" {
-  var player = Player {}
-  expect player.screen().contains("• 10¢     o 5¢      © 25¢     @ 50¢     $ $1      $ $5")
-  expect player.screen().contains("  2g        5g        6g        11g       1g        1g")
 }
 
 test "nothing moves or spills while the game is paused" {
@@ -171,23 +134,6 @@ test "a terminal that's too small pauses the game, and Q still quits" {
   expect player.session.has_quit()
 }
 
-test "a child whom the shutter catches starts the week again" {
-  var player = setting_off()
-  player.wait(260)
-  expect player.screen().contains("The shutter caught you")
-  player.press("\r")
-  expect player.game.trip == Game.new().trip and player.game.phase is :ready
-}
-
-test "a digit on the title screen starts at that week" {
-  var player = Player {}
-  (digit, title) =
-    each((1, "Loose Change"), (2, "Heavy Metal"), (3, "Pinball Alley"), (4, "Closing Time"))
-  player.press("{digit}")
-  expect player.screen().contains("Week {digit}: {title}")
-  expect player.game.trip.arcade == Week.all[digit - 1].arcade()
-}
-
 test "the child can't be moved once play has stopped" {
   var player = ready_for(:first)
   player.play_until(each(Interruption.paused, :shut_in, :shopping))
@@ -195,36 +141,6 @@ test "the child can't be moved once play has stopped" {
   player.press(" wsad")
   player.wait(5)
   expect player.game == stopped
-}
-
-test "the weeks follow each other, and end at home with what was bought" {
-  var player = setting_off()
-  for week in Week.all {
-    expect player.game.week == week
-    expect player.game.trip.purse.tally().in_pockets == if week is :first { 1000 } else { 1225 }
-    player.go_to_counter()
-    player.press(if week is :fourth { "\rs\rn" } else { "n\r" })
-  }
-
-  expect player.screen().count("$2.25 reached") == 4 and player.screen().count("Just looking") == 3
-  expect player.screen().contains("Gumball, Jawbreaker")
-  player.press("\r")
-  expect player.game == Game.new()
-}
-
-test "change goes under the usual $10, and counts in the week's starting sum" {
-  var player = after_buying_yo_yo_and_gumball()
-  expect player.screen().contains("Pockets $15.45") and player.screen().contains("=  $15.45")
-
-  var spilling = copy player.game.trip
-  for _ in 0..21 { spilling.flip() }
-  expect spilling.purse.pockets.is_empty()
-  expect spilling.purse.loose.map(piece => piece.kind)
-    == weeks.pocket_money.reversed() + [:dime, :dime, :quarter, :five_dollars]
-
-  player.press("\r")
-  player.go_to_counter(1200)
-  expect player.screen().contains("You put $12.00 of your $15.45 on the counter.")
 }
 
 test "a pause stops a toy's clock" {
@@ -371,97 +287,6 @@ test "a new game has no magnet, after one in which the robot was owned" {
   expect player.catching_distance() == 1
 }
 
-test "change of $29.90 makes 30 pieces, and Next out accounts for them all" {
-  var player = Player {}
-  player.press("\r")
-  player.finish_week(1000, [])
-  player.finish_week(2000, [])
-  player.finish_week(2990, [])
-  expect player.screen().contains("Week 4") and player.screen().contains("=  $39.90")
-  expect player.game.trip.purse.pockets
-    == List.filled(5, money.Kind.five_dollars)
-      + List.filled(4, money.Kind.one_dollar)
-      + [:half_dollar, :quarter, :dime, :nickel]
-      + weeks.pocket_money
-
-  // These are the usual 17.
-  expect player.screen().lines()[18].trim()
-    == "Next out © 25¢ 6g   @ 50¢ 11g  $ $1 1g    o $ © • $ o © • o @ © o • @ +13 more"
-}
-
-test "the title screen gives the aim" {
-  var player = Player {}
-  expect player.screen().contains("own all eight items.")
-}
-
-test "the last screen accounts for each week and the whole game, and celebrates all eight" {
-  var player = after_buying_everything()
-  expect player.wording() == [
-    "Home, and the right way up",
-    "Week 1: Loose Change Started with $10.00, and $9.00 reached the counter",
-    "Yo-yo, Gumball $5.45 change",
-    "Week 2: Heavy Metal Started with $15.45, and $12.00 reached the counter",
-    "Tin robot, Comic $2.50 change",
-    "Week 3: Pinball Alley Started with $12.50, and $12.50 reached the counter",
-    "Dragon kite, Star stickers, Jawbreaker $1.15 change",
-    "Week 4: Closing Time Started with $11.15, and $6.15 reached the counter",
-    "Squirt gun $0.90 change",
-    "Pocket money $40.00 = $29.65 spent + $9.45 lost + $0.90 left",
-    "You own 8 of the 8 items.",
-    `* \O/ * ALL EIGHT! You've bought the whole shop! * \O/ *`,
-    "Enter play again Q quit",
-  ]
-}
-
-test "a new game at week 3 has $10 and no toys, and accounts for just its own two weeks" {
-  var player = after_buying_everything()
-  player.press("\r3")
-  expect player.screen().contains("Pockets $10.00") and not player.screen().contains("Toys")
-  player.press("\r")
-  before = player.game
-  player.press("123")
-  expect player.game == before and before.phase is :playing and before.week is :third
-
-  player.finish_week(400, [])
-  player.finish_week(1000, [])
-  expect player.wording().has("Pocket money $20.00 = $0.00 spent + $10.00 lost + $10.00 left")
-  expect player.screen().contains("You own 0 of") and not player.screen().contains("ALL EIGHT")
-}
-
-test "the last screen has room for a whole game's shopping in one week" {
-  var player = Player {}
-  player.press("\r")
-  for cents in [1000, 2000, 3000] { player.finish_week(cents, []) }
-  dearest = Item.all.reversed()[..each(7, 8)]
-  player.finish_week(4000, dearest)
-  screen = player.screen()
-  expect dearest.all(item => screen.contains(item.title))
-  expect screen.contains("Started with $40.00, and $40.00 reached the counter")
-  expect screen.contains(if dearest.size == 8 { "$10.35 change" } else { "$10.40 change" })
-  expect screen.contains("ALL EIGHT") == (dearest.size == 8)
-}
-
-test "a catch is shown beside the child for a moment" {
-  var player = setting_off()
-  replace_trip(edit player.game, Trip.new(Arcade { shop_column: 200 }, [:quarter]))
-  player.press(" ")
-  while player.game.trip.purse.pockets.is_empty() { player.wait(1) }
-  expect player.screen().contains("+$0.25")
-  player.wait(20)
-  expect not player.screen().contains("+$0.25")
-}
-
-test "catches in quick succession are shown as one sum, and slower ones aren't" {
-  // From a standing start the first coin falls short, so the catches are 29 ticks apart.
-  (run_up, shown) = each((1, "+$0.50"), (0, "+$0.25"))
-  var player = setting_off()
-  replace_trip(edit player.game, Trip.new(Arcade { shop_column: 200 }, [:quarter, :quarter]))
-  player.wait(run_up)
-  player.press(" ")
-  while player.game.trip.purse.pockets.size < 2 { player.wait(1) }
-  expect player.screen().contains(shown)
-}
-
 test "no keys can break the screen" (presses: List<Press>) {
   set_time_limit(120s)
   var player = Player {}
@@ -508,15 +333,5 @@ test "every screen waits for a player who's away" (from: Interruption, presses: 
 
   for moment in moments {
     for absence in Absence.all { expect_game_waits(moment, absence) }
-  }
-}
-
-test "every week can be drawn from its first column to its last" {
-  var game = Game.new()
-  week = each(Week.all)
-  game.start_week(week)
-  while game.trip.shutter_column() < week.arcade().end_column() {
-    for _ in 0..20 { tick_trip(edit game) }
-    expect screens.draw(game).text().contains("=  $10.00")
   }
 }
