@@ -1,6 +1,7 @@
 import ./arcade { Arcade, cabinet }
 import ./bot { Key }
 import ./money { Kind }
+import ./player { setting_off }
 import ./space { Side }
 import ./switches { Switch }
 import ./trip { lay_down, let_go, midway, stand_at }
@@ -89,6 +90,15 @@ test "a child is told to double back for a bill while there's time, and no longe
     if current.ticks >= 73 { expect hint(current) != :go_back }
     current.tick()
   }
+}
+
+test "the hint's line is blank once it's too late to double back" {
+  var player = setting_off()
+  player.follow("F...........")
+  expect player.screen().lines()[21].contains("Double back with ←")
+  player.follow("...")
+  expect player.screen().lines()[21].is_blank()
+  expect player.game.trip.purse.tally().on_ground == 100
 }
 
 test "catching its like from ahead is no reason to double back for a coin on a cabinet" {

@@ -1,7 +1,10 @@
 import ./arcade { cabinet, shelf }
 import ./bot
+import ./game { replace_trip }
 import ./hints
 import ./money { Kind }
+import ./player { Player, after_buying_everything, setting_off }
+import ./shop { Item }
 import ./space
 import ./switches { Switch }
 import ./trip { Trip, lay_down, let_go, midway, stand_at }
@@ -164,4 +167,71 @@ test "the magnet takes no coin between two corners" {
   let_go(edit trip, 150, 10)
   trip.tick()
   expect trip.purse.pockets.is_empty()
+}
+
+// Returns a player who stands against a cabinet. The pieces have spilled in this order, and each
+// lies that many columns to the left.
+fn with_money_behind(pieces: [(Kind, Int)], owned: [Item]) -> Player {
+  layout = Arcade { obstacles: [cabinet(150, 5)], shop_column: 300 }
+  var trip = midway(layout, pieces.reversed().map(piece => piece.0), owned: owned)
+  for (_, columns) in pieces { lay_down(edit trip, 147 - columns) }
+  var player = setting_off()
+  replace_trip(edit player.game, trip)
+  player
+}
+
+test "the magnet's catch shows in the green sum, and it leaves a bill and a coin that's too far" {
+  has_robot = each(true, false)
+  owned: List<Item> = if has_robot { [:robot] } else { [] }
+  var player = with_money_behind([(:one_dollar, 2), (:quarter, 3), (:dime, 4)], owned)
+  player.wait(1)
+  expect player.screen().contains("+$0.25") == has_robot
+  player.wait(20)
+  expect player.game.trip.purse.loose.map(piece => piece.kind.cents)
+    == if has_robot { [100, 10] } else { [100, 25, 10] }
+}
+
+test "what the magnet and the hand catch in one tick is pocketed in the order that it spilled" {
+  var player = with_money_behind([(:quarter, 3), (:one_dollar, 1), (:dime, 2)], [:robot])
+  player.wait(1)
+  expect player.screen().contains("Next out • 10¢ 2g   $ $1 1g    © 25¢ 6g")
+}
+
+test "a player who flips when a gate says to sees 11 g on its plate, with the robot or without" {
+  var player = setting_off()
+  player.go_to_counter(1000)
+  if each(false, true) { player.choose(:robot) }
+  player.press("n\r")
+  player.follow("................F............................F.........F............")
+  expect player.screen().contains("Next out o 5¢ 5g    @ 50¢ 11g  © 25¢ 6g")
+  expect player.screen().contains("Flip, and let the coins fall on it.")
+  player.follow("F.........")
+  expect player.screen().contains(" 11/15g ")
+}
+
+// Sets off, and returns from how many columns away a dime on the floor ahead is caught.
+fn Player.catching_distance(edit self) -> Int {
+  @press("\r")
+  var trip = @game.trip
+  while trip.purse.pockets.last() != :dime { lay_down(edit trip, 0) }
+  lay_down(edit trip, 42)
+  replace_trip(edit @game, trip)
+  while @game.recent_catch is none { @wait(1) }
+  42 - (@game.trip.child.body.column() + 2)
+}
+
+test "the magnet works from the week after the robot is paid for, and not if it's put back by R" {
+  var player = setting_off()
+  player.go_to_counter(1000)
+  player.choose(:robot)
+  expect player.screen().contains("[x] Tin robot")
+  (keys, columns) = each(("n", 3), ("ry", 1))
+  player.press(keys)
+  expect player.catching_distance() == columns
+}
+
+test "a new game has no magnet, after one in which the robot was owned" {
+  var player = after_buying_everything()
+  player.press("\r{each(1..=4)}")
+  expect player.catching_distance() == 1
 }

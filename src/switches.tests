@@ -1,5 +1,9 @@
+import ./arcade { Arcade }
+import ./game { replace_trip, tick_trip }
 import ./money { Kind }
+import ./player { setting_off }
 import ./space { Body }
+import ./trip { Trip }
 
 fn lying(kind: Kind, column: Int = 109, row: Int = 14, is_grounded: Bool = true) -> Loose {
   Loose { kind, body: Body { x: space.middle_of(column), y: space.middle_of(row), is_grounded } }
@@ -26,4 +30,24 @@ test "money beside the plate, above it or being lifted off it weighs nothing" {
   expect not opens([lying(:half_dollar, row: each(0, 13))])
   expect not opens([lying(:half_dollar, is_grounded: false)])
   expect not opens([lying(:half_dollar)], gravity: :ceiling)
+}
+
+test "two double taps at a shut gate put all eight quarters on its plate" {
+  switch = Switch(150, each(Side.all), 60)
+  var player = setting_off()
+  replace_trip(
+    edit player.game,
+    Trip.new(Arcade { switches: [switch], shop_column: 300 }, List.filled(8, Kind.quarter)),
+  )
+  if switch.side is :ceiling { player.press(" ") }
+  while player.game.trip.child.body.area().right() < 150 { tick_trip(edit player.game) }
+  expect player.game.trip.purse.pockets.size == 8 and player.game.trip.shutter_column() == 147 - 36
+
+  for ticks in [3, 15, 3, 60] {
+    player.press(" ")
+    player.wait(ticks)
+  }
+
+  expect player.game.trip.purse.loose.count(piece => piece.body.rests_in(switch.plate())) == 8
+  expect player.screen().contains("48/60g") and not player.game.trip.arcade.switches[0].is_open
 }

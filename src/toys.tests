@@ -1,8 +1,10 @@
 import ./arcade { Arcade, cabinet, shelf }
+import ./game { replace_trip }
 import ./money { Kind }
+import ./player { Player, after_buying_yo_yo_and_gumball, setting_off }
+import ./space { Side }
 import ./switches { Switch }
 import ./trip { Trip, lay_down, midway }
-import ./space { Side }
 
 const one_cabinet = Arcade { obstacles: [cabinet(150, 5)], shop_column: 300 }
 
@@ -182,4 +184,72 @@ test "the robot comes back if money opens the gate first, and can go again at th
   expect trip.child.body.column() + 1 == 190 - 24
   wait(edit trip, 37)
   expect trip.arcade.switches[1].is_open and trip.toys.robot is none
+}
+
+// Returns a player who owns everything, and stands against a shut gate on the floor.
+fn at_gate(grams: Int, pockets: List<Kind>) -> Player {
+  var player = setting_off()
+  layout = Arcade { switches: [Switch(150, :floor, grams)], shop_column: 300 }
+  replace_trip(edit player.game, midway(layout, pockets))
+  player
+}
+
+test "the robot and a nickel open a gate that needs 25 g, and the robot comes back" {
+  var player = at_gate(25, [:nickel])
+  player.press("3")
+  for ticks in 0..20 {
+    expect player.screen().contains(if ticks < 12 { " 0/25g" } else { " 20/25g" })
+    player.wait(1)
+  }
+
+  player.press("  ")
+  plate = player.game.trip.arcade.switches[0].plate()
+  while not player.game.trip.purse.loose[0].body.rests_in(plate) {
+    expect player.screen().contains(" 20/25g") and player.screen().contains("=  $0.05")
+    player.wait(1)
+  }
+
+  expect player.screen().contains("OPEN") and player.game.trip.toys.robot is none
+  expect player.screen().contains("ground $0.05  +  lost $0.00  =  $0.05")
+}
+
+test "the robot walks on through a flip, and weighs nothing until gravity presses it down" {
+  var player = at_gate(20, [])
+  player.press("3 ")
+  player.wait(40)
+  switch = player.game.trip.arcade.switches[0]
+  expect player.game.trip.toys.robot is some(walker) and walker.area().overlaps(switch.plate())
+  expect player.screen().contains(" 0/20g") and not switch.is_open
+  player.press(" ")
+  expect not player.game.trip.arcade.switches[0].is_open
+  player.wait(1)
+  expect player.game.trip.arcade.switches[0].is_open
+}
+
+test "a pause stops a toy's clock" {
+  var player = setting_off()
+  layout = Arcade { obstacles: [cabinet(150, 5)], shop_column: 300 }
+  replace_trip(edit player.game, midway(layout, lead: 20))
+  player.press("2")
+  player.wait(30)
+  player.press("p")
+  player.wait(100)
+  player.press("p")
+  player.wait(49)
+  expect player.game.trip.toys.squirt_gun.is_running() and player.game.trip.shutter_column() == 127
+  player.wait(1)
+  expect not player.game.trip.toys.squirt_gun.is_running()
+}
+
+test "a toy's key does nothing in a pause, behind a question or before setting off" {
+  var player = at_gate(20, [])
+  if each(false, true) {
+    player.press(each("p", "q", "r"))
+  } else {
+    player = after_buying_yo_yo_and_gumball()
+  }
+
+  before = player.game
+  player.press("123")
+  expect player.game == before
 }
