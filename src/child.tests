@@ -1,6 +1,2 @@
-// Returns a child who stands on the floor or the ceiling.
-pub fn standing(column: Int, side: Side) -> Child {
-  var child = Child.new(column)
-  if side is :ceiling { child.body.y = space.middle_of(0) }
-  child
-}
+// Only this file can reach a child's fields. It's for staging.tests.
+pub fn set_row(edit child: Child, row: Int) { child.body.y = space.middle_of(row) }

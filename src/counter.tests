@@ -1,6 +1,5 @@
 import ./arcade { Arcade }
-import ./game { replace_trip }
-import ./player { after_buying_yo_yo_and_gumball, setting_off }
+import ./player { after_buying_yo_yo_and_gumball, playing, setting_off }
 import ./trip { Trip }
 import ./weeks
 
@@ -15,8 +14,7 @@ test "the shop sells only what the money at the counter covers" {
 }
 
 test "ten dollars buys any one item at the price that's shown, and the kite takes it all" {
-  var player = setting_off()
-  replace_trip(edit player.game, Trip.new(Arcade { shop_column: 20 }, weeks.pocket_money))
+  var player = playing(Trip.new(Arcade { shop_column: 20 }, weeks.pocket_money))
   player.wait(15)
   item = each(Item.all)
   player.press("s".repeat(Int(item)) + "\r")
@@ -28,8 +26,7 @@ test "ten dollars buys any one item at the price that's shown, and the kite take
 }
 
 test "money that's still loose at the counter can't be spent" {
-  var player = setting_off()
-  replace_trip(edit player.game, Trip.new(Arcade { shop_column: 22 }, [:five_dollars]))
+  var player = playing(Trip.new(Arcade { shop_column: 22 }, [:five_dollars]))
   player.press("  ")
   player.wait(20)
   expect player.game.trip.purse.loose.size == 1

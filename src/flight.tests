@@ -1,4 +1,4 @@
-const empty = Arcade { shop_column: 200 }
+import ./staging { empty }
 
 // Spills a piece from a walking child, and returns how long it took to land and where.
 fn drop(kind: Kind, gravity: Side) -> (Int, Body) {

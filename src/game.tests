@@ -1,11 +1,8 @@
-import ./arcade { Arcade }
-import ./player { Player, after_buying_yo_yo_and_gumball, setting_off }
+import ./player { Player, after_buying_yo_yo_and_gumball, playing, setting_off }
+import ./staging { empty }
 
-// Puts a trip that a test has set up in place of the week's own.
-pub fn replace_trip(edit game: Game, take staged: Trip) { game.trip = staged }
-
-// Moves the trip on by a tick, without the game noticing if it ends.
-pub fn tick_trip(edit game: Game) { game.trip.tick() }
+// Only this file can reach a game's fields. It's for staging.tests and player.tests.
+pub fn set_trip(edit game: Game, take staged: Trip) { game.trip = staged }
 
 test "the weeks follow each other, and end at home with what was bought" {
   var player = setting_off()
@@ -64,8 +61,7 @@ test "change of $29.90 makes 30 pieces, and Next out accounts for them all" {
 }
 
 test "a catch is shown beside the child for a moment" {
-  var player = setting_off()
-  replace_trip(edit player.game, Trip.new(Arcade { shop_column: 200 }, [:quarter]))
+  var player = playing(Trip.new(empty, [:quarter]))
   player.press(" ")
   while player.game.trip.purse.pockets.is_empty() { player.wait(1) }
   expect player.screen().contains("+$0.25")
@@ -76,8 +72,7 @@ test "a catch is shown beside the child for a moment" {
 test "catches in quick succession are shown as one sum, and slower ones aren't" {
   // From a standing start the first coin falls short, so the catches are 29 ticks apart.
   (run_up, shown) = each((1, "+$0.50"), (0, "+$0.25"))
-  var player = setting_off()
-  replace_trip(edit player.game, Trip.new(Arcade { shop_column: 200 }, [:quarter, :quarter]))
+  var player = playing(Trip.new(empty, [:quarter, :quarter]))
   player.wait(run_up)
   player.press(" ")
   while player.game.trip.purse.pockets.size < 2 { player.wait(1) }

@@ -3,12 +3,12 @@ import ./bot { Key }
 import ./money { Kind }
 import ./player { setting_off }
 import ./space { Side }
+import ./staging { empty, lay_down, let_go, midway, stand_at, wait }
 import ./switches { Switch }
-import ./trip { lay_down, let_go, midway, stand_at }
 import ./weeks { Week }
 
 fn hint_after(ticks: Int, take current: Trip) -> Hint? {
-  for _ in 0..ticks { current.tick() }
+  wait(edit current, ticks)
   hint(current)
 }
 
@@ -22,7 +22,7 @@ test "a shut gate says which side its belt is on, even when the shutter is near"
 }
 
 test "a child who doubles back is told to swoop once the shutter is within ten columns" {
-  var current = Trip.new(Arcade { shop_column: 200 }, [])
+  var current = Trip.new(empty, [])
   while current.ending() is none {
     expect (hint(current) == :hurry)
       == (current.child.body.column() - current.shutter_column() < 10)
@@ -32,7 +32,7 @@ test "a child who doubles back is told to swoop once the shutter is within ten c
 }
 
 test "a bill that's fluttering behind is pointed out until it's lost" {
-  var current = Trip.new(Arcade { shop_column: 200 }, [:one_dollar])
+  var current = Trip.new(empty, [:one_dollar])
   expect hint(current) == :first_flip
   current.flip()
   expect hint_after(20, current) == :go_back and hint_after(200, current) is none
@@ -203,7 +203,7 @@ test "a child isn't told to flip for light coins that would fall back into their
 
 test "a child isn't told to flip for a lone dime that they'd catch again" {
   var current = Trip.new(Arcade { switches: [Switch(50, :ceiling, 5)], shop_column: 200 }, [:dime])
-  for _ in 0..each(0, 150) { current.tick() }
+  wait(edit current, each(0, 150))
   expect not obeying_brings_coin(current) and not has_gate_hint(current)
 }
 

@@ -1,20 +1,16 @@
 import ./arcade { cabinet, shelf }
 import ./bot
-import ./game { replace_trip }
 import ./hints
 import ./money { Kind }
-import ./player { Player, after_buying_everything, setting_off }
+import ./player { Player, after_buying_everything, playing, setting_off }
 import ./shop { Item }
 import ./space
+import ./staging { lay_down, let_go, midway, midway_column, stand_at, wait }
 import ./switches { Switch }
-import ./trip { Trip, lay_down, let_go, midway, stand_at }
+import ./trip { Trip }
 import ./weeks { Week }
 
 const one_cabinet = Arcade { obstacles: [cabinet(150, 5)], shop_column: 300 }
-
-fn wait(edit trip: Trip, ticks: Int) {
-  for _ in 0..ticks { trip.tick() }
-}
 
 test "a dime 12 columns ahead is caught in the 19th tick, or the 25th without the robot" {
   has_robot = each(true, false)
@@ -28,8 +24,8 @@ test "a dime 12 columns ahead is caught in the 19th tick, or the 25th without th
 
 test "a falling coin is caught three rows above the child, and one four columns left lands" {
   var trip = midway(one_cabinet, [:dime, :nickel])
-  let_go(edit trip, 147 - 3, 0)
-  let_go(edit trip, 147 - 4, 0)
+  let_go(edit trip, midway_column - 3, 0)
+  let_go(edit trip, midway_column - 4, 0)
 
   // This child is too far away to disturb the fall.
   var unhindered = copy trip
@@ -129,7 +125,7 @@ test "the magnet works again in the tick after the robot comes back" {
   layout = Arcade { switches: [Switch(150, :floor, 20, belt_lead: 3)], shop_column: 300 }
   var trip = midway(layout, [:dime])
   trip.use_toy(:robot)
-  lay_down(edit trip, 147 - 2)
+  lay_down(edit trip, midway_column - 2)
   while trip.toys.robot is not none { trip.tick() }
   expect trip.purse.pockets.is_empty()
   trip.tick()
@@ -174,10 +170,8 @@ test "the magnet takes no coin between two corners" {
 fn with_money_behind(pieces: [(Kind, Int)], owned: [Item]) -> Player {
   layout = Arcade { obstacles: [cabinet(150, 5)], shop_column: 300 }
   var trip = midway(layout, pieces.reversed().map(piece => piece.0), owned: owned)
-  for (_, columns) in pieces { lay_down(edit trip, 147 - columns) }
-  var player = setting_off()
-  replace_trip(edit player.game, trip)
-  player
+  for (_, columns) in pieces { lay_down(edit trip, midway_column - columns) }
+  playing(trip)
 }
 
 test "the magnet's catch shows in the green sum, and it leaves a bill and a coin that's too far" {
@@ -215,7 +209,7 @@ fn Player.catching_distance(edit self) -> Int {
   var trip = @game.trip
   while trip.purse.pockets.last() != :dime { lay_down(edit trip, 0) }
   lay_down(edit trip, 42)
-  replace_trip(edit @game, trip)
+  @replace_trip(trip)
   while @game.recent_catch is none { @wait(1) }
   42 - (@game.trip.child.body.column() + 2)
 }

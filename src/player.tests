@@ -2,9 +2,10 @@
 import extra/term_ui as ui
 import extra/tui { Event }
 import ./bot
-import ./game { Game, replace_trip, tick_trip }
+import ./game { Game, set_trip }
 import ./shop { Item }
-import ./trip { near_counter }
+import ./staging { near_counter, tick_trip }
+import ./trip { Trip }
 import ./view
 import ./weeks { Week }
 
@@ -61,9 +62,12 @@ pub fn Player.follow(edit self, route: Str) {
   }
 }
 
+// Puts a trip that a test has set up in place of the week's own.
+pub fn Player.replace_trip(edit self, take staged: Trip) { set_trip(edit @game, staged) }
+
 // Walks straight to the counter with this much of the week's money.
 pub fn Player.go_to_counter(edit self, cents: Int = 225) {
-  replace_trip(edit @game, near_counter(@game.trip.purse.starting_cents, cents))
+  @replace_trip(near_counter(@game.trip.purse.starting_cents, cents))
   @wait(15)
 }
 
@@ -110,6 +114,13 @@ pub fn Player.play_until(edit self, interruption: Interruption) {
 pub fn setting_off() -> Player {
   var player = Player {}
   player.press("\r\r")
+  player
+}
+
+// Returns a player who's playing this trip in place of the first week's.
+pub fn playing(take staged: Trip) -> Player {
+  var player = setting_off()
+  player.replace_trip(staged)
   player
 }
 

@@ -2,7 +2,7 @@
 import extra/tui { Style }
 import ./arcade { Arcade }
 import ./bot
-import ./trip { lay_down, midway }
+import ./staging { empty, lay_down, midway, wait }
 import ./weeks { Week }
 
 data Cell { glyph: Char, style: Style }
@@ -109,7 +109,7 @@ test "a switch shows its belt and its plate, the weight so far, and then that it
   var trip = Trip.new(layout, [:half_dollar])
   trip.flip()
   if side is :floor { trip.flip() }
-  for _ in 0..50 { trip.tick() }
+  wait(edit trip, 50)
 
   picture = Picture(trip)
   expect picture.text(30, row, 34) == "═" + ">  ".repeat(11)
@@ -132,7 +132,7 @@ test "a coin against the backstop weighs nothing until it lands, and then the ba
   trip.flip()
   while trip.purse.loose[0].body.column() < 54 { trip.tick() }
   trip.flip()
-  for _ in 0..30 { trip.tick() }
+  wait(edit trip, 30)
   expect trip.purse.loose[0].body.is_grounded and Picture(trip).text(61, 0, 2) == "@│"
 
   trip.flip()
@@ -153,7 +153,7 @@ test "the counter is drawn where the trip ends" {
 }
 
 test "the surface that gravity pulls toward is lit, and the arrows point at it" {
-  var trip = Trip.new(Arcade { shop_column: 200 }, [])
+  var trip = Trip.new(empty, [])
   expect Picture(trip).at(8, 15) == Cell { glyph: 'v', style: ink(paint.cyan) }
   expect Picture(trip).at(8, -1) == Cell { glyph: 'v', style: ink(paint.shadow) }
   trip.flip()

@@ -1,5 +1,5 @@
-import ./game { tick_trip }
 import ./player { setting_off }
+import ./staging { tick_trip }
 import ./weeks { Week }
 
 test "the whole screen shows a spilled coin in its place beside the child" {

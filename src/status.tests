@@ -1,12 +1,11 @@
 import extra/tui { Style }
 import ./arcade { Arcade }
 import ./bot
-import ./game { replace_trip }
 import ./money { Kind }
-import ./player { setting_off }
+import ./player { playing, setting_off }
 import ./shop { Item }
+import ./staging { empty, midway }
 import ./switches { Switch }
-import ./trip { midway }
 import ./weeks { Week }
 
 const warning = "The shutter is right behind you!"
@@ -44,8 +43,7 @@ test "the screen says where the money is, and what will spill next" {
 }
 
 test "the screen tells money in the air from money on the ground and money that's lost" {
-  var player = setting_off()
-  replace_trip(edit player.game, Trip.new(Arcade { shop_column: 200 }, [:one_dollar, :half_dollar]))
+  var player = playing(Trip.new(empty, [:one_dollar, :half_dollar]))
   player.press(" ")
   player.wait(20)
   expect player.screen().contains("$0.00  +  air $1.00  +  ground $0.50  +  lost $0.00  =  $1.50")
@@ -56,7 +54,7 @@ test "the screen tells money in the air from money on the ground and money that'
 test "Next out lists 21 pieces, and with any more it ends by saying how many it left out" {
   size = each(1..=120)
   var frame = paint.blank(paint.columns, 4)
-  draw(edit frame, 0, Trip.new(Arcade { shop_column: 200 }, List.filled(size, Kind.half_dollar)))
+  draw(edit frame, 0, Trip.new(empty, List.filled(size, Kind.half_dollar)))
   line = frame.text().lines()[0].trim()
   listed = line.count("@")
   expect if size <= 21 {
@@ -74,7 +72,7 @@ fn toy_line(current: Trip) -> Text {
 
 test "the line under the money shows just the toys that are owned, with their keys and uses" {
   owned: List<Item> = each([], [:gumball, :kite], [:squirt_gun], copy Item.all[..])
-  expect toy_line(Trip.new(Arcade { shop_column: 200 }, [], owned)) == match owned.size {
+  expect toy_line(Trip.new(empty, [], owned)) == match owned.size {
     1 => "Toys  [2] Squirt gun: 2 left"
     8 => "Toys  [1] Yo-yo: 3 left  [2] Squirt gun: 2 left  [3] Tin robot: no limit"
     else => ""

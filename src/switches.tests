@@ -1,8 +1,8 @@
 import ./arcade { Arcade }
-import ./game { replace_trip, tick_trip }
 import ./money { Kind }
-import ./player { setting_off }
+import ./player { playing }
 import ./space { Body }
+import ./staging { midway_column, tick_trip }
 import ./trip { Trip }
 
 fn lying(kind: Kind, column: Int = 109, row: Int = 14, is_grounded: Bool = true) -> Loose {
@@ -34,14 +34,12 @@ test "money beside the plate, above it or being lifted off it weighs nothing" {
 
 test "two double taps at a shut gate put all eight quarters on its plate" {
   switch = Switch(150, each(Side.all), 60)
-  var player = setting_off()
-  replace_trip(
-    edit player.game,
-    Trip.new(Arcade { switches: [switch], shop_column: 300 }, List.filled(8, Kind.quarter)),
-  )
+  var player =
+    playing(Trip.new(Arcade { switches: [switch], shop_column: 300 }, List.filled(8, Kind.quarter)))
   if switch.side is :ceiling { player.press(" ") }
   while player.game.trip.child.body.area().right() < 150 { tick_trip(edit player.game) }
-  expect player.game.trip.purse.pockets.size == 8 and player.game.trip.shutter_column() == 147 - 36
+  expect player.game.trip.purse.pockets.size == 8
+    and player.game.trip.shutter_column() == midway_column - 36
 
   for ticks in [3, 15, 3, 60] {
     player.press(" ")

@@ -1,10 +1,10 @@
 import ./arcade { Arcade, cabinet, shelf }
-import ./game { replace_trip }
 import ./money { Kind }
-import ./player { Player, after_buying_yo_yo_and_gumball, setting_off }
+import ./player { after_buying_yo_yo_and_gumball, playing }
 import ./space { Side }
+import ./staging { lay_down, midway, midway_column, wait }
 import ./switches { Switch }
-import ./trip { Trip, lay_down, midway }
+import ./trip { Trip }
 
 const one_cabinet = Arcade { obstacles: [cabinet(150, 5)], shop_column: 300 }
 
@@ -13,13 +13,9 @@ fn gate(grams: Int, side: Side = :floor) -> Arcade {
   Arcade { switches: [Switch(150, side, grams)], shop_column: 300 }
 }
 
-fn wait(edit trip: Trip, ticks: Int) {
-  for _ in 0..ticks { trip.tick() }
-}
-
 test "the yo-yo brings in a bill from 15 columns back in 14 ticks" {
   var trip = midway(one_cabinet, [:five_dollars])
-  lay_down(edit trip, 147 - 15)
+  lay_down(edit trip, midway_column - 15)
   trip.use_toy(:yo_yo)
   wait(edit trip, 13)
   expect trip.purse.pockets.is_empty()
@@ -59,7 +55,7 @@ test "the yo-yo works three times a trip, even with nothing behind" {
 test "a cabinet stops a bill that the yo-yo pulls" {
   layout = Arcade { ..one_cabinet, obstacles: [cabinet(137, 5), cabinet(150, 5)] }
   var trip = midway(layout, [:five_dollars])
-  lay_down(edit trip, 147 - 15)
+  lay_down(edit trip, midway_column - 15)
   trip.use_toy(:yo_yo)
   wait(edit trip, 50)
   expect trip.purse.loose.map(piece => piece.body.column()) == [136]
@@ -106,7 +102,7 @@ test "a piece that draws level with the child goes on from that speed by the usu
   lay_down(edit trip, 142, :ceiling)
   trip.use_toy(:yo_yo)
   wait(edit trip, 5)
-  expect trip.purse.loose[0].body.column() == 147
+  expect trip.purse.loose[0].body.column() == midway_column
   trip.tick()
   expect trip.purse.loose[0].body.x_speed == speed
 }
@@ -152,7 +148,7 @@ test "the robot sets off only where the child's middle column is on a shut gate'
   var trip = midway(Arcade { switches: [switch], shop_column: 300 })
   trip.tick()
   trip.use_toy(:robot)
-  expect trip.child.body.column() == 147 and (trip.toys.robot is not none) == works
+  expect trip.child.body.column() == midway_column and (trip.toys.robot is not none) == works
 }
 
 test "the robot doesn't set off from the air, or from a shelf over the belt" {
@@ -186,16 +182,8 @@ test "the robot comes back if money opens the gate first, and can go again at th
   expect trip.arcade.switches[1].is_open and trip.toys.robot is none
 }
 
-// Returns a player who owns everything, and stands against a shut gate on the floor.
-fn at_gate(grams: Int, pockets: List<Kind>) -> Player {
-  var player = setting_off()
-  layout = Arcade { switches: [Switch(150, :floor, grams)], shop_column: 300 }
-  replace_trip(edit player.game, midway(layout, pockets))
-  player
-}
-
 test "the robot and a nickel open a gate that needs 25 g, and the robot comes back" {
-  var player = at_gate(25, [:nickel])
+  var player = playing(midway(gate(25), [:nickel]))
   player.press("3")
   for ticks in 0..20 {
     expect player.screen().contains(if ticks < 12 { " 0/25g" } else { " 20/25g" })
@@ -214,7 +202,7 @@ test "the robot and a nickel open a gate that needs 25 g, and the robot comes ba
 }
 
 test "the robot walks on through a flip, and weighs nothing until gravity presses it down" {
-  var player = at_gate(20, [])
+  var player = playing(midway(gate(20)))
   player.press("3 ")
   player.wait(40)
   switch = player.game.trip.arcade.switches[0]
@@ -227,9 +215,7 @@ test "the robot walks on through a flip, and weighs nothing until gravity presse
 }
 
 test "a pause stops a toy's clock" {
-  var player = setting_off()
-  layout = Arcade { obstacles: [cabinet(150, 5)], shop_column: 300 }
-  replace_trip(edit player.game, midway(layout, lead: 20))
+  var player = playing(midway(one_cabinet, lead: 20))
   player.press("2")
   player.wait(30)
   player.press("p")
@@ -242,7 +228,7 @@ test "a pause stops a toy's clock" {
 }
 
 test "a toy's key does nothing in a pause, behind a question or before setting off" {
-  var player = at_gate(20, [])
+  var player = playing(midway(gate(20)))
   if each(false, true) {
     player.press(each("p", "q", "r"))
   } else {

@@ -1,70 +1,31 @@
 import ./arcade as layout
 import ./child as child_rules
-import ./money
 import ./space { Body }
+import ./staging { empty, in_mid_air, midway, place, wait }
 import ./switches { Switch }
 
-const empty = Arcade { shop_column: 200 }
-
-fn Trip.wait(edit self, ticks: Int) {
-  for _ in 0..ticks { @tick() }
-}
-
-// Returns a trip that's a few steps from the counter, with all but `cents` of its money lost.
-pub fn near_counter(starting_cents: Int, cents: Int) -> Trip {
-  dropped = money.make_change(starting_cents - cents)
-  var trip = Trip.new(Arcade { shop_column: 20 }, money.make_change(cents) + dropped)
-  for _ in dropped { trip.purse.spill(_ => Body { x: 0, y: 0 }) }
-  trip.purse.lose_behind(0)
-  trip
-}
-
-// Returns a trip whose child stands on the floor in columns 147 to 149, with the shutter `lead`
-// columns behind. The child owns everything, unless `owned` says otherwise.
-pub fn midway(
-  take place: Arcade,
-  take pockets: List<Kind> = [],
-  lead: Int = 36,
-  owned: [Item] = Item.all,
-) -> Trip {
-  var trip = Trip.new(place, pockets, owned)
-  trip.child = Child.new(147)
-  trip.shutter_x = trip.child.body.x - lead * space.cell
-  trip
-}
-
-// Puts the child on the floor or the ceiling, with their leftmost column here and the shutter far
-// behind.
-pub fn stand_at(edit trip: Trip, column: Int, side: Side = :floor) {
-  (trip.child, trip.gravity) = (child_rules.standing(column, side), side)
-  trip.shutter_x = trip.child.body.x - longest_lead
-}
-
-// Lets go of the last piece that was pocketed in the middle of this cell.
-pub fn let_go(edit trip: Trip, column: Int, row: Int) {
-  trip.purse.spill(_ => Body { x: space.middle_of(column), y: space.middle_of(row) })
-}
-
-// Lays the last piece that was pocketed on the floor or the ceiling.
-pub fn lay_down(edit trip: Trip, column: Int, side: Side = :floor) {
-  (x, y) = (space.middle_of(column), space.middle_of(side.nearest_row))
-  trip.purse.spill(_ => Body { x, y, is_grounded: side == trip.gravity })
-}
+// Only this file can reach a trip's fields. Tests in other files set one up by staging.tests, which
+// is built on these.
+pub fn set_child(edit trip: Trip, take staged: Child) { trip.child = staged }
+pub fn set_gravity(edit trip: Trip, side: Side) { trip.gravity = side }
+pub fn set_shutter_x(edit trip: Trip, x: Int) { trip.shutter_x = x }
+pub fn spill_as(edit trip: Trip, body: Body) { trip.purse.spill(_ => body) }
+pub fn lose_behind(edit trip: Trip, column: Int) { trip.purse.lose_behind(column) }
 
 test "the child falls to the ceiling, and back to the floor" {
   var trip = Trip.new(empty, [])
   trip.flip()
-  trip.wait(30)
+  wait(edit trip, 30)
   expect trip.child.body.row() == 0 and trip.child.body.is_grounded
   trip.flip()
-  trip.wait(30)
+  wait(edit trip, 30)
   expect trip.child.body.area().bottom() == space.rows and trip.child.body.is_grounded
 }
 
 test "a flip leaves the child upside down for one somersault" {
   var trip = Trip.new(empty, [])
   trip.flip()
-  trip.wait(child_rules.somersault_ticks - 1)
+  wait(edit trip, child_rules.somersault_ticks - 1)
   expect not trip.child.is_upright()
   trip.tick()
   expect trip.child.is_upright()
@@ -75,7 +36,7 @@ test "a stride lasts half a second, and then the child walks on" {
   (stride, distance) = each((Stride.back, -600), (Stride.swoop, 800))
   start = trip.child.body.x
   trip.steer(stride)
-  trip.wait(11)
+  wait(edit trip, 11)
   expect trip.child.body.x == start + distance + 35
 }
 
@@ -95,7 +56,7 @@ test "a child who touches the counter upside down has to turn upright before the
   var trip = Trip.new(Arcade { shop_column: 18 }, [])
   trip.flip()
   trip.flip()
-  trip.wait(2)
+  wait(edit trip, 2)
   expect trip.child.body.area().right() == trip.arcade.counter_column()
   for _ in 2..15 {
     expect trip.ending() is none
@@ -149,7 +110,7 @@ test "a cabinet stops the child until the shutter comes" {
 test "a flip clears a cabinet, and another gets in at the shop's door" {
   var trip = Trip.new(Arcade { ..empty, obstacles: [layout.cabinet(50, 5)] }, [])
   trip.flip()
-  trip.wait(100)
+  wait(edit trip, 100)
   trip.flip()
   expect trip.finish() == :at_counter
 }
@@ -157,26 +118,26 @@ test "a flip clears a cabinet, and another gets in at the shop's door" {
 test "a flip spills three pieces, last in first out, and then the spilling stops" {
   var trip = Trip.new(empty, [:dime, :nickel, :one_dollar, :five_dollars, :one_dollar])
   trip.flip()
-  trip.wait(10)
+  wait(edit trip, 10)
   expect trip.purse.loose.map(piece => piece.kind) == [:one_dollar, :five_dollars, :one_dollar]
-  trip.wait(40)
+  wait(edit trip, 40)
   expect trip.purse.pockets == [:dime, :nickel]
 }
 
 test "loose money turns around with gravity" {
   var trip = Trip.new(empty, [:one_dollar])
   trip.flip()
-  trip.wait(20)
+  wait(edit trip, 20)
   expect trip.purse.loose[0].body.y_speed < 0
   trip.flip()
-  trip.wait(20)
+  wait(edit trip, 20)
   expect trip.purse.loose[0].body.y_speed > 0
 }
 
 test "a coin lands ahead and is picked up, but a bill is left to the shutter" {
   var trip = Trip.new(empty, [:one_dollar, :quarter])
   trip.flip()
-  trip.wait(200)
+  wait(edit trip, 200)
   expect trip.purse.pockets == [:quarter]
     and trip.purse.lost.map(piece => piece.kind) == [:one_dollar]
 }
@@ -184,35 +145,19 @@ test "a coin lands ahead and is picked up, but a bill is left to the shutter" {
 test "doubling back saves the bill" {
   var trip = Trip.new(empty, [:one_dollar])
   trip.flip()
-  trip.wait(25)
+  wait(edit trip, 25)
   for _ in 0..3 {
     trip.steer(:back)
-    trip.wait(10)
+    wait(edit trip, 10)
   }
 
   expect trip.purse.pockets == [:one_dollar]
 }
 
-// Returns an upright child who's well clear of the floor and the ceiling.
-fn in_mid_air(take pockets: List<Kind>, take owned: List<Item> = []) -> Trip {
-  var trip = Trip.new(empty, pockets, owned)
-  while trip.child.body.row() > 6 { trip.child.tick(:ceiling, empty) }
-  trip
-}
-
-// Spills a piece so that after the next tick it's this far from the middle of the child.
-fn Trip.place(edit self, across: Int, down: Int) {
-  var later = copy @child
-  later.tick(@gravity, @arcade)
-  x = space.middle_of(later.body.column() + 1 + across)
-  y = space.middle_of(later.body.row() + 1 + down)
-  @purse.spill(_ => Body { x, y })
-}
-
 test "an upright child catches what's within one cell on any side, and nothing further" {
   var trip = in_mid_air([:dime])
   (across, down) = (each(-4..=4), each(-4..=4))
-  trip.place(across, down)
+  place(edit trip, across, down)
   trip.tick()
   expect (trip.purse.pockets == [:dime]) == (across.abs() <= 2 and down.abs() <= 2)
 }
@@ -230,7 +175,7 @@ test "the robot's magnet catches coins from three cells on any side, and bills s
   for across in -5..=5 {
     for down in -5..=5 {
       var trip = in_mid_air([kind], [:robot])
-      trip.place(across, down)
+      place(edit trip, across, down)
       trip.tick()
       expect (trip.purse.pockets == [kind]) == (max(across.abs(), down.abs()) <= 1 + cells)
     }
@@ -239,7 +184,7 @@ test "the robot's magnet catches coins from three cells on any side, and bills s
 
 test "no other item has a magnet" {
   var trip = in_mid_air([:dime], Item.all.filter(item => item != :robot))
-  trip.place(3, 0)
+  place(edit trip, 3, 0)
   trip.tick()
   expect trip.purse.pockets.is_empty()
 }
@@ -248,12 +193,12 @@ test "the magnet does nothing in a somersault, and works in the tick when that e
   var trip = in_mid_air([:dime, :quarter], [:robot])
   trip.child.start_somersault()
   for _ in 0..13 { trip.child.tick(:ceiling, empty) }
-  trip.place(-3, 0)
+  place(edit trip, -3, 0)
   trip.tick()
   expect not trip.child.is_upright() and trip.purse.pockets == [:dime]
   expect trip.purse.loose[0].body.column() == trip.child.body.column() - 2
 
-  trip.place(4, 0)
+  place(edit trip, 4, 0)
   trip.tick()
   expect trip.child.is_upright() and trip.purse.pockets == [:quarter, :dime]
 }
@@ -261,14 +206,14 @@ test "the magnet does nothing in a somersault, and works in the tick when that e
 test "an upside-down child catches nothing, however near" {
   var trip = in_mid_air([:dime], copy Item.all[..each(0, 8)])
   trip.child.start_somersault()
-  trip.place(each(-2..=2), each(-2..=2))
+  place(edit trip, each(-2..=2), each(-2..=2))
   trip.tick()
   expect trip.purse.pockets.is_empty() and trip.purse.loose.size == 1
 }
 
 test "of the pieces that are caught in one tick, the last that spilled is the next to spill" {
   var trip = in_mid_air([:quarter, :nickel, :one_dollar, :dime])
-  for across in [1, -2, 2] { trip.place(across, 0) }
+  for across in [1, -2, 2] { place(edit trip, across, 0) }
   trip.tick()
   expect trip.purse.pockets == [:quarter, :dime, :one_dollar, :nickel]
   trip.flip()
@@ -277,7 +222,7 @@ test "of the pieces that are caught in one tick, the last that spilled is the ne
 
 test "money is lost in the tick when the shutter reaches its column" {
   var trip = Trip.new(empty, [:dime])
-  trip.place(-21, 1)
+  place(edit trip, -21, 1)
   expect trip.purse.loose[0].body.column() == 10
   while trip.shutter_column() < 10 {
     expect trip.purse.lost.is_empty()
@@ -290,7 +235,7 @@ test "money is lost in the tick when the shutter reaches its column" {
 // Walks up to a gate whose switch is on the floor and needs 11 grams, and flips there twice.
 fn pay_at_gate(take pockets: List<Kind>) -> Trip {
   var trip = Trip.new(Arcade { ..empty, switches: [Switch(50, :floor, 11)] }, pockets)
-  trip.wait(60)
+  wait(edit trip, 60)
   trip.flip()
   trip.flip()
   trip
@@ -309,7 +254,7 @@ test "bills are too light to open a gate" {
 test "a switch on the ceiling opens from afar, before the child gets to its gate" {
   var trip = Trip.new(Arcade { ..empty, switches: [Switch(60, :ceiling, 11)] }, [:half_dollar])
   trip.flip()
-  trip.wait(50)
+  wait(edit trip, 50)
   expect trip.arcade.switches[0].is_open and trip.child.body.area().right() < 55
 }
 
@@ -331,14 +276,14 @@ test "a coin on a shelf just over a plate doesn't press it" {
   var trip =
     Trip.new(Arcade { ..empty, obstacles, switches: [Switch(60, :floor, 11)] }, [:half_dollar])
   trip.purse.spill(_ => Body { x: space.middle_of(70), y: space.middle_of(7) })
-  trip.wait(30)
+  wait(edit trip, 30)
   expect trip.purse.tally().on_ground == 50 and not trip.arcade.switches[0].is_open
 }
 
 // Throws a piece over a plate in columns 69 to 71, and returns where it is two seconds later.
 fn Trip.throw_over_plate(edit self) -> Body {
   @purse.spill(_ => Body { x: space.middle_of(69), y: space.middle_of(7), x_speed: space.cell })
-  @wait(40)
+  wait(edit self, 40)
   @purse.loose[0].body
 }
 
@@ -363,7 +308,7 @@ test "the squirt gun stops the shutter for 80 ticks, twice a trip" {
   for still_ticks in [80, 80, 0] {
     start = trip.shutter_x
     trip.use_toy(:squirt_gun)
-    trip.wait(still_ticks)
+    wait(edit trip, still_ticks)
     expect trip.shutter_x == start
     trip.tick()
     expect trip.shutter_x == start + 28
@@ -385,7 +330,7 @@ test "a shutter that's shorted out still takes the money and the child that touc
   trip.steer(:back)
   trip.tick()
   trip.flip()
-  trip.wait(3)
+  wait(edit trip, 3)
   expect trip.toys.squirt_gun.is_running() and trip.shutter_column() == 145
   expect trip.purse.lost.map(piece => piece.kind) == [:one_dollar] and trip.ending() == :shut_in
 }

@@ -1,5 +1,6 @@
+import ./player { Interruption, Player, Press, playing, ready_for, setting_off }
+
 // The keys of play, the clock, pausing and the terminal's size. Q and R are in questions.tests.
-import ./player { Interruption, Player, Press, ready_for, setting_off }
 
 test "a flip puts the child on the ceiling, head down" {
   var player = setting_off()
