@@ -3,7 +3,7 @@ import ./bot { Key }
 import ./money { Kind }
 import ./player { setting_off }
 import ./space { Side }
-import ./staging { empty, lay_down, let_go, midway, stand_at, wait }
+import ./staging { against_gate, empty, lay_down, let_go, midway, stand_at, wait }
 import ./switches { Switch }
 import ./weeks { Week }
 
@@ -154,17 +154,9 @@ test "a gate doesn't ask for coins from a child who has lost everything" {
   expect current.purse.tally().lost == 1000 and not has_gate_hint(current)
 }
 
-// Returns a child who stands against week 2's first gate, whose belt is on the floor in columns 121
-// to 153, and whose plate is in the next three.
-fn against_gate(take pockets: List<Kind>, side: Side) -> Trip {
-  var current = Trip.new(Week.second.arcade(), pockets)
-  stand_at(edit current, 142, side)
-  current
-}
-
 test "a child with empty pockets is told to flip for a coin over the belt or plate, but no bill" {
   (kind, column) = (each(Kind.quarter, :one_dollar), each(120, 121, 154, 156))
-  var current = against_gate([kind], :ceiling)
+  var current = against_gate(0, [kind], :ceiling)
   lay_down(edit current, column, :ceiling)
   is_worth_a_flip = kind is :quarter and column >= 121
   expect if is_worth_a_flip { hint(current) == :change_side } else { not has_gate_hint(current) }
@@ -172,7 +164,7 @@ test "a child with empty pockets is told to flip for a coin over the belt or pla
 
 test "a coin counts for a gate's hints even if bills would spill before it" {
   (side, expected) = each((Side.floor, Hint.feed_gate), (Side.ceiling, Hint.change_side))
-  expect hint(against_gate([:dime] + List.filled(5, Kind.one_dollar), side)) == expected
+  expect hint(against_gate(0, [:dime] + List.filled(5, Kind.one_dollar), side)) == expected
 }
 
 // Whether a coin comes to the next shut gate's belt or plate, for a child who does as its hint
@@ -197,7 +189,7 @@ fn obeying_brings_coin(take current: Trip, gap: Int = bot.ticks_per_key) -> Bool
 }
 
 test "a child isn't told to flip for light coins that would fall back into their hands" {
-  current = against_gate([:dime, :nickel, :dime], :ceiling)
+  current = against_gate(0, [:dime, :nickel, :dime], :ceiling)
   expect not obeying_brings_coin(current) and not has_gate_hint(current)
 }
 
@@ -208,7 +200,7 @@ test "a child isn't told to flip for a lone dime that they'd catch again" {
 }
 
 test "a child who's backing off the belt isn't told to spill a coin that would miss it" {
-  var current = against_gate([:dime], :floor)
+  var current = against_gate(0, [:dime], :floor)
   stand_at(edit current, 121)
   expect hint(current) == :feed_gate
   current.steer(:back)

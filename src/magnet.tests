@@ -5,12 +5,13 @@ import ./money { Kind }
 import ./player { Player, after_buying_everything, playing, setting_off }
 import ./shop { Item }
 import ./space
-import ./staging { lay_down, let_go, midway, midway_column, stand_at, wait }
+import ./staging {
+  against_gate, lay_down, let_go, midway, midway_column, one_cabinet, one_cabinet_and, stand_at,
+  wait,
+}
 import ./switches { Switch }
 import ./trip { Trip }
 import ./weeks { Week }
-
-const one_cabinet = Arcade { obstacles: [cabinet(150, 5)], shop_column: 300 }
 
 test "a dime 12 columns ahead is caught in the 19th tick, or the 25th without the robot" {
   has_robot = each(true, false)
@@ -41,16 +42,8 @@ test "a falling coin is caught three rows above the child, and one four columns 
   expect trip.purse.pockets == [:nickel] and trip.purse.tally().on_ground == 10
 }
 
-// Returns a child who owns the robot, and stands against this gate of week 2, which is shut.
-fn against_gate(index: Int, take pockets: List<Kind>) -> Trip {
-  layout = Week.second.arcade()
-  var trip = Trip.new(layout, pockets, [:robot])
-  stand_at(edit trip, layout.switches[index].gate_column - 3)
-  trip
-}
-
 test "the magnet leaves a coin on a shut gate's belt, which is caught from one cell" {
-  var trip = against_gate(0, [:quarter])
+  var trip = against_gate(0, [:quarter], owned: [:robot])
   lay_down(edit trip, trip.child.body.column() - 6)
   wait(edit trip, 4)
   expect trip.purse.loose.map(piece => piece.body.column()) == [trip.child.body.column() - 2]
@@ -59,7 +52,7 @@ test "the magnet leaves a coin on a shut gate's belt, which is caught from one c
 }
 
 test "two taps at a gate still feed it, and the coins are picked up beyond it" {
-  var trip = against_gate(0, [:dime, :quarter, :half_dollar])
+  var trip = against_gate(0, [:dime, :quarter, :half_dollar], owned: [:robot])
   trip.flip()
   trip.flip()
   while not trip.arcade.switches[0].is_open {
@@ -72,7 +65,7 @@ test "two taps at a gate still feed it, and the coins are picked up beyond it" {
 }
 
 test "a dime that falls by a shut gate lands on its belt, and is caught from one cell" {
-  var trip = against_gate(2, [:dime])
+  var trip = against_gate(2, [:dime], owned: [:robot])
   if each(false, true) { trip.use_toy(:robot) }
   let_go(edit trip, trip.child.body.column() - 2, 0)
   var last = trip.purse.loose[0].body
@@ -99,7 +92,7 @@ test "a flip onto a gate's belt puts as much on its plate with the robot as with
 }
 
 test "the magnet takes a coin from the air just before a shut gate's belt, and none over it" {
-  var trip = against_gate(0, [:dime])
+  var trip = against_gate(0, [:dime], owned: [:robot])
   stand_at(edit trip, 118)
   column = each(119..=123)
   let_go(edit trip, column, 9)
@@ -109,7 +102,7 @@ test "the magnet takes a coin from the air just before a shut gate's belt, and n
 }
 
 test "once a gate has opened, a quarter on its plate is caught from three columns" {
-  var trip = against_gate(2, [:quarter])
+  var trip = against_gate(2, [:quarter], owned: [:robot])
   trip.use_toy(:robot)
   lay_down(edit trip, 409)
   while trip.child.body.column() + 2 < 409 - 3 {
@@ -133,15 +126,14 @@ test "the magnet works again in the tick after the robot comes back" {
 }
 
 test "the magnet takes no coin through a shelf" {
-  layout = Arcade { ..one_cabinet, obstacles: [cabinet(150, 5), shelf(140, each(10, 11), 10)] }
-  var trip = midway(layout, [:quarter])
+  var trip = midway(one_cabinet_and(shelf(140, each(10, 11), 10)), [:quarter])
   let_go(edit trip, each(144..150), 0)
   wait(edit trip, 40)
   expect trip.purse.pockets.is_empty() and trip.purse.tally().on_ground == 25
 }
 
 test "the magnet takes no coin through a shut gate, so one that falls behind it feeds it" {
-  var trip = against_gate(0, [:quarter])
+  var trip = against_gate(0, [:quarter], owned: [:robot])
   let_go(edit trip, trip.child.body.column() + 2 + 3, 0)
   wait(edit trip, 40)
   expect trip.arcade.switches[0].load(trip.purse.loose, none, :floor) == 6
@@ -168,8 +160,7 @@ test "the magnet takes no coin between two corners" {
 // Returns a player who stands against a cabinet. The pieces have spilled in this order, and each
 // lies that many columns to the left.
 fn with_money_behind(pieces: [(Kind, Int)], owned: [Item]) -> Player {
-  layout = Arcade { obstacles: [cabinet(150, 5)], shop_column: 300 }
-  var trip = midway(layout, pieces.reversed().map(piece => piece.0), owned: owned)
+  var trip = midway(one_cabinet, pieces.reversed().map(piece => piece.0), owned: owned)
   for (_, columns) in pieces { lay_down(edit trip, midway_column - columns) }
   playing(trip)
 }

@@ -2,7 +2,7 @@
 import extra/tui { Style }
 import ./arcade { Arcade }
 import ./bot
-import ./staging { empty, lay_down, midway, wait }
+import ./staging { empty, gate, lay_down, midway, wait }
 import ./weeks { Week }
 
 data Cell { glyph: Char, style: Style }
@@ -161,10 +161,8 @@ test "the surface that gravity pulls toward is lit, and the arrows point at it" 
   expect Picture(trip).at(8, -1) == Cell { glyph: '^', style: ink(paint.cyan) }
 }
 
-const gate_ahead = Arcade { switches: [Switch(150, :floor, 25)], shop_column: 300 }
-
 test "the yo-yo shows behind the child for as long as it's at work, even with nothing to pull" {
-  var trip = midway(gate_ahead)
+  var trip = midway(gate(25))
   trip.use_toy(:yo_yo)
   for ticks in 0..45 {
     expect Picture(trip).text(139, 13, 8).contains("Ø") == (ticks < 40)
@@ -173,7 +171,7 @@ test "the yo-yo shows behind the child for as long as it's at work, even with no
 }
 
 test "water flies at the shutter, and it sparks, for as long as it's shorted out" {
-  var trip = midway(gate_ahead)
+  var trip = midway(gate(25))
   trip.use_toy(:squirt_gun)
   for ticks in 0..85 {
     picture = Picture(trip)
@@ -184,7 +182,7 @@ test "water flies at the shutter, and it sparks, for as long as it's shorted out
 }
 
 test "the robot is drawn where it is, even in the slot, and shows over a coin on the plate" {
-  var trip = midway(gate_ahead, [:dime])
+  var trip = midway(gate(25), [:dime])
   trip.use_toy(:robot)
   for _ in 0..15 {
     trip.tick()

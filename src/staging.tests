@@ -1,16 +1,29 @@
 // Sets up trips for the tests of any module. bot.tests plays them, and player.tests shows them.
-import ./arcade { Arcade }
+import ./arcade { Arcade, Obstacle, cabinet }
 import ./child { Child }
 import ./game { Game }
 import ./money { Kind }
 import ./shop { Item }
 import ./space { Body, Side }
+import ./switches { Switch }
 import ./trip { Trip, lose_behind, set_child, set_gravity, set_shutter_x, spill_as }
+import ./weeks { Week }
 
 pub const empty = Arcade { shop_column: 200 }
 
-// The leftmost column of a child who's `midway`.
+// The leftmost column of a child who's `midway`. That's right against `one_cabinet`, or a `gate`.
 pub const midway_column = 147
+
+pub const one_cabinet = Arcade { obstacles: [cabinet(150, 5)], shop_column: 300 }
+
+pub fn one_cabinet_and(other: Obstacle) -> Arcade {
+  Arcade { ..one_cabinet, obstacles: one_cabinet.obstacles + [other] }
+}
+
+// The gate is in columns 150 and 151, its belt in 126 to 158, and its plate in 159 to 161.
+pub fn gate(grams: Int, side: Side = :floor) -> Arcade {
+  Arcade { switches: [Switch(150, side, grams)], shop_column: 300 }
+}
 
 // As far behind as the shutter ever is, in columns.
 const far_behind = 36
@@ -25,6 +38,20 @@ pub fn midway(
 ) -> Trip {
   var trip = Trip.new(layout, pockets, owned)
   stand_at(edit trip, midway_column, lead: lead)
+  trip
+}
+
+// Returns a trip whose child stands against one of week 2's gates, which is shut. The first gate's
+// belt is on the floor in columns 121 to 153, and its plate is in the next three.
+pub fn against_gate(
+  index: Int,
+  take pockets: List<Kind>,
+  side: Side = :floor,
+  owned: [Item] = [],
+) -> Trip {
+  layout = Week.second.arcade()
+  var trip = Trip.new(layout, pockets, owned)
+  stand_at(edit trip, layout.switches[index].gate_column - child.size, side)
   trip
 }
 

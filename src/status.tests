@@ -1,11 +1,9 @@
 import extra/tui { Style }
-import ./arcade { Arcade }
 import ./bot
 import ./money { Kind }
 import ./player { playing, setting_off }
 import ./shop { Item }
-import ./staging { empty, midway }
-import ./switches { Switch }
+import ./staging { empty, gate, midway }
 import ./weeks { Week }
 
 const warning = "The shutter is right behind you!"
@@ -86,7 +84,7 @@ test "the toy that's at work is lit, and has a use fewer" {
     (Toy.robot, "[3] Tin robot: no limit"),
   )
 
-  var current = midway(Arcade { switches: [Switch(150, :floor, 25)], shop_column: 300 })
+  var current = midway(gate(25))
   current.use_toy(toy)
   var frame = paint.blank(paint.columns, 4)
   draw(edit frame, 0, current)

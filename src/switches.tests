@@ -1,8 +1,7 @@
-import ./arcade { Arcade }
 import ./money { Kind }
 import ./player { playing }
 import ./space { Body }
-import ./staging { midway_column, tick_trip }
+import ./staging { gate, midway_column, tick_trip }
 import ./trip { Trip }
 
 fn lying(kind: Kind, column: Int = 109, row: Int = 14, is_grounded: Bool = true) -> Loose {
@@ -33,9 +32,9 @@ test "money beside the plate, above it or being lifted off it weighs nothing" {
 }
 
 test "two double taps at a shut gate put all eight quarters on its plate" {
-  switch = Switch(150, each(Side.all), 60)
-  var player =
-    playing(Trip.new(Arcade { switches: [switch], shop_column: 300 }, List.filled(8, Kind.quarter)))
+  layout = gate(60, each(Side.all))
+  switch = layout.switches[0]
+  var player = playing(Trip.new(layout, List.filled(8, Kind.quarter)))
   if switch.side is :ceiling { player.press(" ") }
   while player.game.trip.child.body.area().right() < 150 { tick_trip(edit player.game) }
   expect player.game.trip.purse.pockets.size == 8

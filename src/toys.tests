@@ -2,16 +2,9 @@ import ./arcade { Arcade, cabinet, shelf }
 import ./money { Kind }
 import ./player { after_buying_yo_yo_and_gumball, playing }
 import ./space { Side }
-import ./staging { lay_down, midway, midway_column, wait }
+import ./staging { gate, lay_down, midway, midway_column, one_cabinet, one_cabinet_and, wait }
 import ./switches { Switch }
 import ./trip { Trip }
-
-const one_cabinet = Arcade { obstacles: [cabinet(150, 5)], shop_column: 300 }
-
-// The belt is in columns 126 to 158, and the plate in 159 to 161.
-fn gate(grams: Int, side: Side = :floor) -> Arcade {
-  Arcade { switches: [Switch(150, side, grams)], shop_column: 300 }
-}
 
 test "the yo-yo brings in a bill from 15 columns back in 14 ticks" {
   var trip = midway(one_cabinet, [:five_dollars])
@@ -53,8 +46,7 @@ test "the yo-yo works three times a trip, even with nothing behind" {
 }
 
 test "a cabinet stops a bill that the yo-yo pulls" {
-  layout = Arcade { ..one_cabinet, obstacles: [cabinet(137, 5), cabinet(150, 5)] }
-  var trip = midway(layout, [:five_dollars])
+  var trip = midway(one_cabinet_and(cabinet(137, 5)), [:five_dollars])
   lay_down(edit trip, midway_column - 15)
   trip.use_toy(:yo_yo)
   wait(edit trip, 50)
@@ -97,8 +89,7 @@ test "a pulled piece falls as usual, and a flip doesn't stop the yo-yo" {
 test "a piece that draws level with the child goes on from that speed by the usual rules" {
   // On the ground a coin slows down, and a bill stops dead.
   (kind, speed) = each((Kind.quarter, 95), (Kind.one_dollar, 0))
-  var trip =
-    midway(Arcade { ..one_cabinet, obstacles: [cabinet(150, 5), shelf(140, 1, 20)] }, [kind])
+  var trip = midway(one_cabinet_and(shelf(140, 1, 20)), [kind])
   lay_down(edit trip, 142, :ceiling)
   trip.use_toy(:yo_yo)
   wait(edit trip, 5)

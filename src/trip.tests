@@ -1,7 +1,7 @@
 import ./arcade as layout
 import ./child as child_rules
 import ./space { Body }
-import ./staging { empty, in_mid_air, midway, place, wait }
+import ./staging { empty, in_mid_air, midway, one_cabinet, place, wait }
 import ./switches { Switch }
 
 // Only this file can reach a trip's fields. Tests in other files set one up by staging.tests, which
@@ -304,7 +304,7 @@ test "money flies past the plate of an open gate" {
 }
 
 test "the squirt gun stops the shutter for 80 ticks, twice a trip" {
-  var trip = midway(Arcade { ..empty, obstacles: [layout.cabinet(150, 5)] }, lead: 20)
+  var trip = midway(one_cabinet, lead: 20)
   for still_ticks in [80, 80, 0] {
     start = trip.shutter_x
     trip.use_toy(:squirt_gun)
