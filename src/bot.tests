@@ -42,12 +42,15 @@ pub fn follow(take attempt: Trip, route: Str) -> Trip {
   attempt
 }
 
-// Returns a week as it starts from the title.
-pub fn start(week: Week) -> Trip { Trip.new(week.arcade(), weeks.pocket_money) }
+// Returns a week as it starts, with this many cents of change. From the title, a child has no
+// change and owns nothing.
+pub fn start(week: Week, owned: [Item] = [], change: Int = 0) -> Trip {
+  Trip.new(week.arcade(), money.make_change(change) + weeks.pocket_money, owned)
+}
 
 // What a beginner does next, which is to flip when something is in the way, tap twice at a gate
 // and hurry when the shutter is near. A beginner never goes back for anything.
-pub fn beginner_keys(attempt: Trip) -> List<Key> {
+fn beginner_keys(attempt: Trip) -> List<Key> {
   area = attempt.child.body.area()
   ahead = Area { ..area, width: 9 }
   if not attempt.child.body.is_grounded { return [:wait] }
@@ -63,15 +66,27 @@ pub fn beginner_keys(attempt: Trip) -> List<Key> {
   if area.column - attempt.shutter_column() < 25 { [:swoop] } else { [:wait] }
 }
 
-pub fn pockets(is_rich: Bool) -> List<money.Kind> {
-  money.make_change(if is_rich { 2995 } else { 0 }) + weeks.pocket_money
+// Returns a beginner's trip as it is after each of its keys. The last is how it ends.
+pub fn beginner_trip(week: Week, owned: [Item] = []) -> List<Trip> {
+  var attempt = start(week, owned), moments = List<Trip>()
+  while attempt.ending() is none {
+    for key in beginner_keys(attempt) {
+      play(edit attempt, key)
+      moments.push(attempt)
+    }
+  }
+
+  moments
 }
+
+// The cents of change that a rich child starts with.
+pub const rich_change = 2995
 
 // Returns a trip as it is after each of its ticks. Purely random keys would seldom pass the first
 // gate, so they interrupt a beginner's. A rich child has change, and plays with every toy.
 pub fn wild_trip(week: Week, seed: u64, is_rich: Bool = false) -> List<Trip> {
-  owned: List<Item> = if is_rich { copy Item.all[..] } else { [] }
-  var attempt = Trip.new(week.arcade(), pockets(is_rich), owned), moments = List<Trip>()
+  var attempt = if is_rich { start(week, Item.all, rich_change) } else { start(week) }
+  var moments = List<Trip>()
   var rng = random.new(seed)
   wildness = [3, 30, 300][rng.below(3)]
   loop {

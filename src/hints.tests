@@ -39,7 +39,7 @@ test "a bill that's fluttering behind is pointed out until it's lost" {
 }
 
 test "a child who's stopped by a cabinet is told to flip for as long as the shutter is coming" {
-  var current = Trip.new(each(Week.all).arcade(), weeks.pocket_money)
+  var current = bot.start(each(Week.all))
   while current.ending() is none {
     advice = hint(current) else panic("there's no hint")
     expect advice.text.contains("Press Space")

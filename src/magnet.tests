@@ -79,8 +79,7 @@ test "a dime that falls by a shut gate lands on its belt, and is caught from one
 }
 
 test "a flip onto a gate's belt puts as much on its plate with the robot as without" {
-  pockets = money.make_change(each(0, 250)) + weeks.pocket_money
-  start = Trip.new(Week.second.arcade(), pockets, if each(false, true) { [:robot] } else { [] })
+  start = bot.start(:second, if each(false, true) { [:robot] } else { [] }, change: each(0, 250))
   route = "................F............................F.........F............"
   ready = bot.follow(start, route)
   expect ready.child.body.row() == 0 and ready.child.body.area().right() == 145

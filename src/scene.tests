@@ -31,22 +31,15 @@ fn Picture.text(self, column: Int, row: Int, width: Int) -> Text {
   @cells[row + 1][column - @left..][..width].map(cell => "{cell.glyph}").join("")
 }
 
-// A beginner's trip from the start to the counter, once a second.
-fn moments(week: Week) -> List<Trip> {
-  var trip = Trip.new(week.arcade(), weeks.pocket_money), seen = List<Trip>()
-  while trip.ending() is none {
-    for key in bot.beginner_keys(trip) {
-      bot.play(edit trip, key)
-      if trip.ticks % 20 == 0 { seen.push(trip) }
-    }
-  }
-
-  seen + [trip]
+// A beginner's trip once a second, and as it ends at the counter.
+fn each_second(week: Week) -> List<Trip> {
+  moments = bot.beginner_trip(week)
+  moments.filter(trip => trip.ticks % 20 == 0) + moments.last_items(1)
 }
 
 test "loose money is drawn in the cell that it's in" {
   var pieces_seen = 0
-  for trip in moments(each(Week.all)) {
+  for trip in each_second(each(Week.all)) {
     picture = Picture(trip)
     for at, piece in trip.purse.loose {
       area = piece.body.area()
@@ -65,7 +58,7 @@ test "loose money is drawn in the cell that it's in" {
 }
 
 test "the child is always in view, and drawn in the right cells" {
-  for trip in moments(each(Week.all)) {
+  for trip in each_second(each(Week.all)) {
     middle = Area { column: trip.child.body.column() + 1, row: trip.child.body.row() + 1 }
     if trip.purse.loose.any(piece => piece.body.area() == middle) { continue }
 
@@ -89,7 +82,7 @@ fn foreground(trip: Trip) -> List<Area> {
 }
 
 test "between the shutter and the counter, a cell looks empty just if nothing blocks it" {
-  for trip in moments(each(Week.all)) {
+  for trip in each_second(each(Week.all)) {
     (picture, covered) = (Picture(trip), foreground(trip))
     for column in trip.shutter_column() + 1..min(picture.left + 80, trip.arcade.counter_column()) {
       for row in 0..space.rows {
@@ -148,7 +141,7 @@ test "a coin against the backstop weighs nothing until it lands, and then the ba
 }
 
 test "the counter is drawn where the trip ends" {
-  trip = moments(each(Week.all)).last() else panic("a trip has a last moment")
+  trip = each_second(each(Week.all)).last() else panic("a trip has a last moment")
   expect Picture(trip).text(trip.child.body.area().right(), 14, 10) == "█".repeat(10)
 }
 

@@ -8,15 +8,20 @@ import ./weeks { Week }
 
 const warning = "The shutter is right behind you!"
 
-// The style that `text` is drawn in, or none if it isn't shown.
-fn style_of(text: Str, current: Trip) -> Style? {
+// Returns the four rows: "Next out", the money, the toys and the hint.
+fn drawn(current: Trip) -> Frame {
   var frame = paint.blank(paint.columns, 4)
   draw(edit frame, 0, current)
-  frame.runs()[3].first_where(run => run.text.contains(text))?.style
+  frame
+}
+
+// The style that `text` is drawn in, or none if it isn't shown.
+fn style_of(text: Str, current: Trip) -> Style? {
+  drawn(current).runs()[3].first_where(run => run.text.contains(text))?.style
 }
 
 test "the shutter's warning is red at the first cabinet" {
-  var current = Trip.new(Week.first.arcade(), weeks.pocket_money)
+  var current = bot.start(:first)
   while current.ending() is none and style_of(warning, current) is none { current.tick() }
   expect current.child.body.area().right() == 70 and style_of(warning, current) == ink(paint.red)
 }
@@ -51,8 +56,7 @@ test "the screen tells money in the air from money on the ground and money that'
 
 test "Next out lists 21 pieces, and with any more it ends by saying how many it left out" {
   size = each(1..=120)
-  var frame = paint.blank(paint.columns, 4)
-  draw(edit frame, 0, Trip.new(empty, List.filled(size, Kind.half_dollar)))
+  frame = drawn(Trip.new(empty, List.filled(size, Kind.half_dollar)))
   line = frame.text().lines()[0].trim()
   listed = line.count("@")
   expect if size <= 21 {
@@ -62,11 +66,7 @@ test "Next out lists 21 pieces, and with any more it ends by saying how many it 
   }
 }
 
-fn toy_line(current: Trip) -> Text {
-  var frame = paint.blank(paint.columns, 4)
-  draw(edit frame, 0, current)
-  frame.text().split('\n').get(2)?.trim() else ""
-}
+fn toy_line(current: Trip) -> Text { drawn(current).text().split('\n').get(2)?.trim() else "" }
 
 test "the line under the money shows just the toys that are owned, with their keys and uses" {
   owned: List<Item> = each([], [:gumball, :kite], [:squirt_gun], copy Item.all[..])
@@ -86,8 +86,6 @@ test "the toy that's at work is lit, and has a use fewer" {
 
   var current = midway(gate(25))
   current.use_toy(toy)
-  var frame = paint.blank(paint.columns, 4)
-  draw(edit frame, 0, current)
-  lit = frame.runs()[2].filter(run => run.style == bold(paint.night, on: paint.gold))
+  lit = drawn(current).runs()[2].filter(run => run.style == bold(paint.night, on: paint.gold))
   expect lit.map(run => run.text) == [entry]
 }

@@ -1,5 +1,5 @@
 // These tests play each week through, as an expert, a beginner and at random.
-import ./bot { Key, beginner_keys }
+import ./bot { Key }
 import ./money
 import ./shop { Item }
 import ./trip { Trip }
@@ -19,8 +19,7 @@ data Route { keys: List<Key>, trip: Trip }
 // Searches for keys that bring every cent to the counter, keeping the best few attempts each time.
 // They never empty the pockets, so they wouldn't disturb any change at the bottom.
 fn perfect_route(week: Week, owned: [Item]) -> List<Key>? {
-  start = Trip.new(week.arcade(), pocket_money, owned)
-  var attempts: List<Route> = [Route { keys: [], trip: start }]
+  var attempts: List<Route> = [Route { keys: [], trip: bot.start(week, owned) }]
   while not attempts.is_empty() {
     var longer = List<Route>()
     for attempt in attempts {
@@ -58,7 +57,7 @@ fn expect_no_cent_need_be_lost(week: Week, owned: [Item]) {
 
   // The most change that there can be is $10 from each earlier week.
   for change in 0..=1000 * Int(week) by 5 {
-    var attempt = Trip.new(week.arcade(), money.make_change(change) + pocket_money, owned)
+    var attempt = bot.start(week, owned, change)
     for key in keys { bot.play(edit attempt, key) }
     expect attempt.ending() == :at_counter and attempt.purse.tally().in_pockets == change + 1000
   }
@@ -74,17 +73,9 @@ test "with the robot's magnet, every week can still be finished without losing a
   expect_no_cent_need_be_lost(each(Week.all), [:robot])
 }
 
-fn beginner_plays(week: Week, owned: [Item]) -> Trip {
-  var attempt = Trip.new(week.arcade(), pocket_money, owned)
-  while attempt.ending() is none {
-    for key in beginner_keys(attempt) { bot.play(edit attempt, key) }
-  }
-
-  attempt
-}
-
 test "a beginner gets through every week, with some of the money, with the robot or without" {
-  attempt = beginner_plays(each(Week.all), if each(false, true) { [:robot] } else { [] })
+  moments = bot.beginner_trip(each(Week.all), if each(false, true) { [:robot] } else { [] })
+  attempt = moments[moments.size - 1]
   expect attempt.ending() == :at_counter and 0 < attempt.purse.tally().in_pockets < 1000
 }
 
@@ -120,7 +111,8 @@ test "wild play with change and toys keeps those rules, and the toys run out" (
   seed: u64,
 ) {
   set_time_limit(120s)
-  (moments, pockets) = (bot.wild_trip(week, seed, is_rich: true), bot.pockets(is_rich: true))
+  moments = bot.wild_trip(week, seed, is_rich: true)
+  pockets = money.make_change(bot.rich_change) + pocket_money
   for attempt in moments { expect_rules_hold(attempt, pockets) }
 
   // A use is over by the end of its last tick.
