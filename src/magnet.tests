@@ -6,12 +6,52 @@ import ./player { Player, after_buying_everything, playing, setting_off }
 import ./shop { Item }
 import ./space
 import ./staging {
-  against_gate, lay_down, let_go, midway, midway_column, one_cabinet, one_cabinet_and, stand_at,
-  wait,
+  against_gate, in_mid_air, lay_down, let_go, midway, midway_column, one_cabinet, one_cabinet_and,
+  place, stand_at, turn_over, wait,
 }
 import ./switches { Switch }
 import ./trip { Trip }
 import ./weeks { Week }
+
+test "the robot's magnet catches coins from three cells on any side, and bills still from one" {
+  (kind, cells) = each(
+    (Kind.dime, 3),
+    (Kind.nickel, 3),
+    (Kind.quarter, 3),
+    (Kind.half_dollar, 3),
+    (Kind.one_dollar, 1),
+    (Kind.five_dollars, 1),
+  )
+
+  for across in -5..=5 {
+    for down in -5..=5 {
+      var trip = in_mid_air([kind], [:robot])
+      place(edit trip, across, down)
+      trip.tick()
+      expect (trip.purse.pockets == [kind]) == (max(across.abs(), down.abs()) <= 1 + cells)
+    }
+  }
+}
+
+test "no other item has a magnet" {
+  var trip = in_mid_air([:dime], Item.all.filter(item => item != :robot))
+  place(edit trip, 3, 0)
+  trip.tick()
+  expect trip.purse.pockets.is_empty()
+}
+
+test "the magnet does nothing in a somersault, and works in the tick when that ends" {
+  var trip = in_mid_air([:dime, :quarter], [:robot])
+  turn_over(edit trip, ticks: 13)
+  place(edit trip, -3, 0)
+  trip.tick()
+  expect not trip.child.is_upright() and trip.purse.pockets == [:dime]
+  expect trip.purse.loose[0].body.column() == trip.child.body.column() - 2
+
+  place(edit trip, 4, 0)
+  trip.tick()
+  expect trip.child.is_upright() and trip.purse.pockets == [:quarter, :dime]
+}
 
 test "a dime 12 columns ahead is caught in the 19th tick, or the 25th without the robot" {
   has_robot = each(true, false)

@@ -82,6 +82,14 @@ pub fn stand_at(edit trip: Trip, column: Int, side: Side = :floor, lead: Int = f
   set_gravity(edit trip, side)
 }
 
+// Puts a child who's `in_mid_air` this many ticks into a somersault, without spilling anything.
+pub fn turn_over(edit trip: Trip, ticks: Int = 0) {
+  var turning = copy trip.child
+  turning.start_somersault()
+  for _ in 0..ticks { turning.tick(:ceiling, trip.arcade) }
+  set_child(edit trip, turning)
+}
+
 // Lets go of the last piece that was pocketed in the middle of this cell.
 pub fn let_go(edit trip: Trip, column: Int, row: Int) {
   spill_as(edit trip, Body { x: space.middle_of(column), y: space.middle_of(row) })

@@ -2,9 +2,11 @@ import ./arcade { Arcade, cabinet, shelf }
 import ./money { Kind }
 import ./player { after_buying_yo_yo_and_gumball, playing }
 import ./space { Side }
-import ./staging { gate, lay_down, midway, midway_column, one_cabinet, one_cabinet_and, wait }
+import ./staging {
+  empty, gate, lay_down, midway, midway_column, one_cabinet, one_cabinet_and, wait,
+}
 import ./switches { Switch }
-import ./trip { Trip }
+import ./trip { Trip, shutter_x }
 
 test "the yo-yo brings in a bill from 15 columns back in 14 ticks" {
   var trip = midway(one_cabinet, [:five_dollars])
@@ -106,6 +108,38 @@ test "the yo-yo pulls for 40 ticks, and then a coin rolls on" {
   expect trip.purse.loose[0].body.x == space.middle_of(155)
   trip.tick()
   expect trip.purse.loose[0].body.x == space.middle_of(155) + 95
+}
+
+test "the squirt gun stops the shutter for 80 ticks, twice a trip" {
+  var trip = midway(one_cabinet, lead: 20)
+  for still_ticks in [80, 80, 0] {
+    start = shutter_x(trip)
+    trip.use_toy(:squirt_gun)
+    wait(edit trip, still_ticks)
+    expect shutter_x(trip) == start
+    trip.tick()
+    expect shutter_x(trip) == start + 28
+  }
+}
+
+test "a shutter that's shorted out keeps up with a child who walks on" {
+  var trip = midway(empty)
+  trip.use_toy(:squirt_gun)
+  for _ in 0..80 {
+    trip.tick()
+    expect trip.child.body.column() - trip.shutter_column() == 36
+  }
+}
+
+test "a shutter that's shorted out still takes the money and the child that touch it" {
+  var trip = midway(empty, [:one_dollar], lead: 2)
+  trip.use_toy(:squirt_gun)
+  trip.steer(:back)
+  trip.tick()
+  trip.flip()
+  wait(edit trip, 3)
+  expect trip.toys.squirt_gun.is_running() and trip.shutter_column() == 145
+  expect trip.purse.lost.map(piece => piece.kind) == [:one_dollar] and trip.ending() == :shut_in
 }
 
 fn load(trip: Trip) -> Int {

@@ -1,11 +1,12 @@
 import ./arcade as layout
 import ./child as child_rules
 import ./space { Body }
-import ./staging { empty, in_mid_air, midway, one_cabinet, place, wait }
+import ./staging { empty, in_mid_air, place, turn_over, wait }
 import ./switches { Switch }
 
-// Only this file can reach a trip's fields. Tests in other files set one up by staging.tests, which
-// is built on these.
+// Only this file can reach a trip's fields. To set a trip up, use staging.tests, which is built on
+// these.
+pub fn shutter_x(trip: Trip) -> Int { trip.shutter_x }
 pub fn set_child(edit trip: Trip, take staged: Child) { trip.child = staged }
 pub fn set_gravity(edit trip: Trip, side: Side) { trip.gravity = side }
 pub fn set_shutter_x(edit trip: Trip, x: Int) { trip.shutter_x = x }
@@ -162,50 +163,9 @@ test "an upright child catches what's within one cell on any side, and nothing f
   expect (trip.purse.pockets == [:dime]) == (across.abs() <= 2 and down.abs() <= 2)
 }
 
-test "the robot's magnet catches coins from three cells on any side, and bills still from one" {
-  (kind, cells) = each(
-    (Kind.dime, 3),
-    (Kind.nickel, 3),
-    (Kind.quarter, 3),
-    (Kind.half_dollar, 3),
-    (Kind.one_dollar, 1),
-    (Kind.five_dollars, 1),
-  )
-
-  for across in -5..=5 {
-    for down in -5..=5 {
-      var trip = in_mid_air([kind], [:robot])
-      place(edit trip, across, down)
-      trip.tick()
-      expect (trip.purse.pockets == [kind]) == (max(across.abs(), down.abs()) <= 1 + cells)
-    }
-  }
-}
-
-test "no other item has a magnet" {
-  var trip = in_mid_air([:dime], Item.all.filter(item => item != :robot))
-  place(edit trip, 3, 0)
-  trip.tick()
-  expect trip.purse.pockets.is_empty()
-}
-
-test "the magnet does nothing in a somersault, and works in the tick when that ends" {
-  var trip = in_mid_air([:dime, :quarter], [:robot])
-  trip.child.start_somersault()
-  for _ in 0..13 { trip.child.tick(:ceiling, empty) }
-  place(edit trip, -3, 0)
-  trip.tick()
-  expect not trip.child.is_upright() and trip.purse.pockets == [:dime]
-  expect trip.purse.loose[0].body.column() == trip.child.body.column() - 2
-
-  place(edit trip, 4, 0)
-  trip.tick()
-  expect trip.child.is_upright() and trip.purse.pockets == [:quarter, :dime]
-}
-
 test "an upside-down child catches nothing, however near" {
   var trip = in_mid_air([:dime], copy Item.all[..each(0, 8)])
-  trip.child.start_somersault()
+  turn_over(edit trip)
   place(edit trip, each(-2..=2), each(-2..=2))
   trip.tick()
   expect trip.purse.pockets.is_empty() and trip.purse.loose.size == 1
@@ -301,36 +261,4 @@ test "money flies past the plate of an open gate" {
   var trip = Trip.new(Arcade { ..empty, switches: [Switch(60, :floor, 0)] }, [each(Kind.all)])
   trip.tick()
   expect trip.arcade.switches[0].is_open and trip.throw_over_plate().column() > 72
-}
-
-test "the squirt gun stops the shutter for 80 ticks, twice a trip" {
-  var trip = midway(one_cabinet, lead: 20)
-  for still_ticks in [80, 80, 0] {
-    start = trip.shutter_x
-    trip.use_toy(:squirt_gun)
-    wait(edit trip, still_ticks)
-    expect trip.shutter_x == start
-    trip.tick()
-    expect trip.shutter_x == start + 28
-  }
-}
-
-test "a shutter that's shorted out keeps up with a child who walks on" {
-  var trip = midway(empty)
-  trip.use_toy(:squirt_gun)
-  for _ in 0..80 {
-    trip.tick()
-    expect trip.lead() == 36
-  }
-}
-
-test "a shutter that's shorted out still takes the money and the child that touch it" {
-  var trip = midway(empty, [:one_dollar], lead: 2)
-  trip.use_toy(:squirt_gun)
-  trip.steer(:back)
-  trip.tick()
-  trip.flip()
-  wait(edit trip, 3)
-  expect trip.toys.squirt_gun.is_running() and trip.shutter_column() == 145
-  expect trip.purse.lost.map(piece => piece.kind) == [:one_dollar] and trip.ending() == :shut_in
 }
