@@ -3,6 +3,21 @@ import ./player { after_buying_yo_yo_and_gumball, playing, setting_off }
 import ./trip { Trip }
 import ./weeks
 
+test "the shopkeeper's greeting goes by how much of the money was brought" {
+  (cents, words) = each(
+    (1000, "Every cent!"),
+    (995, "A good jingle."),
+    (500, "A good jingle."),
+    (495, "Holes in your pockets"),
+    (5, "Holes in your pockets"),
+    (0, "Looking is free"),
+  )
+
+  var player = setting_off()
+  player.go_to_counter(cents)
+  expect player.screen().contains(words)
+}
+
 test "the shop sells only what the money at the counter covers" {
   var player = setting_off()
   player.go_to_counter()

@@ -78,3 +78,16 @@ test "catches in quick succession are shown as one sum, and slower ones aren't" 
   while player.game.trip.purse.pockets.size < 2 { player.wait(1) }
   expect player.screen().contains(shown)
 }
+
+test "the green sum counts a coin each time that it's caught" {
+  var player = Player {}
+  player.press("3\r")
+  player.wait(5)
+  for _ in 0..10 {
+    player.press("  ")
+    player.wait(15)
+  }
+
+  expect player.screen().contains("+$10.45")
+  expect player.wording().has("Pockets $2.95 + air $0.00 + ground $0.05 + lost $7.00 = $10.00")
+}

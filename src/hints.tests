@@ -1,7 +1,7 @@
 import ./arcade { Arcade, cabinet }
 import ./bot { Key }
 import ./money { Kind }
-import ./player { setting_off }
+import ./player { Player, at_first_gate_on_wrong_side, playing, setting_off }
 import ./space { Side }
 import ./staging { against_gate, empty, lay_down, let_go, midway, stand_at, wait }
 import ./switches { Switch }
@@ -11,6 +11,8 @@ fn hint_after(ticks: Int, take current: Trip) -> Hint? {
   wait(edit current, ticks)
   hint(current)
 }
+
+fn Player.hint_line(edit self) -> Text { @screen().lines()[21].trim() }
 
 test "a shut gate says which side its belt is on, even when the shutter is near" {
   (side, coin, expected) = each(
@@ -45,6 +47,22 @@ test "a child who's stopped by a cabinet is told to flip for as long as the shut
     expect advice.text.contains("Press Space")
     current.tick()
   }
+}
+
+test "a walk through an empty arcade has a hint to flip, then none, and then the shop's door" {
+  var player = playing(Trip.new(empty, []))
+  while player.game.phase is :playing {
+    (column, line) = (player.game.trip.child.body.column(), player.hint_line())
+    expect match column {
+      0..=69 => line.starts_with("Press Space to fall up")
+      70..=175 => line.is_empty()
+      else => line.starts_with("The shop's door")
+    }
+
+    player.wait(1)
+  }
+
+  expect player.game.phase is :shopping(_)
 }
 
 test "a child with empty pockets isn't told to spill coins" {
@@ -95,9 +113,9 @@ test "a child is told to double back for a bill while there's time, and no longe
 test "the hint's line is blank once it's too late to double back" {
   var player = setting_off()
   player.follow("F...........")
-  expect player.screen().lines()[21].contains("Double back with ←")
+  expect player.hint_line().contains("Double back with ←")
   player.follow("...")
-  expect player.screen().lines()[21].is_blank()
+  expect player.hint_line().is_empty()
   expect player.game.trip.purse.tally().on_ground == 100
 }
 
@@ -191,6 +209,19 @@ fn obeying_brings_coin(take current: Trip, gap: Int = bot.ticks_per_key) -> Bool
 test "a child isn't told to flip for light coins that would fall back into their hands" {
   current = against_gate(0, [:dime, :nickel, :dime], :ceiling)
   expect not obeying_brings_coin(current) and not has_gate_hint(current)
+}
+
+test "a flip that would bring no coin isn't asked for, and once it's made the gate asks for coins" {
+  var player = at_first_gate_on_wrong_side()
+  trip = player.game.trip
+  expect trip.gravity is :ceiling and trip.child.body.row() == 0
+  expect trip.child.body.area().right() == trip.arcade.switches[0].gate_column
+  expect player.wording().any(line => line.starts_with("Next out o 5¢ 5g © 25¢ 6g @ 50¢ 11g"))
+  expect player.hint_line().is_empty()
+
+  player.follow("F......")
+  expect player.screen().contains(" 0/15g ") and player.screen().contains("Pockets $9.00")
+  expect player.hint_line().starts_with("Spill coins")
 }
 
 test "a child isn't told to flip for a lone dime that they'd catch again" {

@@ -138,6 +138,15 @@ pub fn ready_for(week: Week) -> Player {
   player
 }
 
+// Returns a player in week 2 who's on the ceiling against the first gate, whose belt is on the
+// floor.
+pub fn at_first_gate_on_wrong_side() -> Player {
+  var player = Player {}
+  player.press("2\r")
+  player.follow("............F.......................F.................F...........")
+  player
+}
+
 // Returns a player who's ready for week 2, with $5.45 of change.
 pub fn after_buying_yo_yo_and_gumball() -> Player {
   var player = Player {}

@@ -129,6 +129,16 @@ test "in the shop, R and N keep the basket without paying, and R and Y restart t
   expect player.game.hauls.map(haul => haul.basket.items) == [[:gumball]]
 }
 
+test "after saying no in the shop, a second N pays" {
+  var player = setting_off()
+  player.go_to_counter(900)
+  player.choose(:gumball)
+  player.press("rn")
+  expect player.game.phase is :shopping(_) and player.screen().contains("[x] Gumball")
+  player.press("n")
+  expect player.screen().contains("Week 2") and player.screen().contains("Pockets $18.95")
+}
+
 test "R and Y in the shop bring back the week's pockets, toys and uses" {
   var player = after_buying_yo_yo_and_gumball()
   at_start = player.game

@@ -1,4 +1,4 @@
-import ./player { setting_off }
+import ./player { at_first_gate_on_wrong_side, ready_for, setting_off }
 import ./staging { tick_trip }
 import ./weeks { Week }
 
@@ -13,6 +13,12 @@ test "the whole screen shows a spilled coin in its place beside the child" {
   left = player.game.trip.shutter_column()
   expect lines[coin.row() + 2].find('©') == coin.column() - left
   expect lines[child.row() + 3].find('█') == child.column() + 1 - left
+}
+
+test "the bar beside SHOP fills as the child gets on" {
+  (start, filled) = each((ready_for(:first), 2), (at_first_gate_on_wrong_side(), 9))
+  var player = start
+  expect player.screen().lines()[0].contains(" {"━".repeat(filled)}{"·".repeat(30 - filled)} SHOP")
 }
 
 test "every week can be drawn from its first column to its last" {

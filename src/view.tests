@@ -78,6 +78,14 @@ test "after Ctrl-Z nothing has moved, Esc carries on, and Esc again pauses" {
   }
 }
 
+test "P sets off, as Enter does" {
+  var player = ready_for(:first)
+  expect player.screen().contains("Press Enter to set off")
+  player.press("p")
+  player.wait(1)
+  expect player.game.phase is :playing and player.game.trip.ticks == 1
+}
+
 test "Esc doesn't set off" {
   var player = ready_for(:first)
   player.press("\x1b")
@@ -92,6 +100,12 @@ test "any key that only pauses also carries on" {
   is_plain_pause = player.screen().contains("Paused") and player.suspensions == 0
   player.send(key)
   if is_plain_pause { expect player.game == playing }
+}
+
+test "the game is in the middle of a larger terminal" {
+  var player = ready_for(:first)
+  player.session.resize((120, 40))
+  expect player.screen().lines()[8].starts_with(" ".repeat(22) + "Week 1")
 }
 
 test "a terminal that's too small pauses the game, and Q still quits" {
