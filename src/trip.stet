@@ -303,43 +303,51 @@ pub fn Trip.tick(edit self) {
     @shutter_x > old @shutter_x
   }
 
+  @move_child_and_shutter()
+  @move_money()
+
+  // Those two read the toys' clocks. If the clocks ran first, each use would lose its last tick.
+  @toys.tick()
   @ticks += 1
+
+  // Catching comes first, so that the child wins a tie with the shutter.
+  @catch_or_spill()
+  @purse.lose_behind(@shutter_column())
+
+  // Weighing waits for those two, so that a piece that was just caught or lost presses no plate.
+  @arcade.weigh_switches(@purse.loose, @toys.robot, @gravity)
+  @toys.recall_robot(@arcade.switches)
+}
+
+// These are one step, since the shutter has to be within 36 columns whenever a step ends.
+fn Trip.move_child_and_shutter(edit self) {
   @child.tick(@gravity, @arcade)
   shutter_step = if @toys.squirt_gun.is_running() { 0 } else { shutter_speed }
   @shutter_x = max(@shutter_x + shutter_step, @child.body.x - longest_lead)
-  reeled_to: Int? = if @toys.yo_yo.is_running() { @child.body.column() } else { none }
-  @toys.tick()
-  @purse.move_loose(piece => flight.step(piece, @gravity, @arcade, @ticks, reeled_to))
-  prove every at, piece in @purse.loose { piece == flown(old self, @child)[at] }
-  prove @purse.loose == flown(old self, @child)
-  prove every at, piece in @purse.loose {
-    walls.is_clear_step(@arcade, (old @purse.loose)[at].body, piece.body)
-  }
+}
 
-  prove every piece in @purse.loose {
+fn Trip.move_money(edit self) {
+  // `tick` needs this for its claims on what's caught and what stays loose.
+  claim @purse.loose == flown(old self, @child)
+
+  // It needs this for those on walls and on grounded pieces.
+  claim every piece in @purse.loose {
     walls.has_stepped_from(@arcade, old @purse.loose, piece)
       and piece.body.is_grounded == walls.is_resting(@arcade, piece.body, @gravity)
   }
 
-  spec moved = @purse.loose
-  if @child.is_upright() {
-    prove every piece in moved {
-      is_caught(self, @child, piece) == is_caught(old self, @child, piece)
-    }
+  reeled_to: Int? = if @toys.yo_yo.is_running() { @child.body.column() } else { none }
+  @purse.move_loose(piece => flight.step(piece, @gravity, @arcade, @ticks + 1, reeled_to))
+}
 
-    @catch_nearby()
-    prove @purse.loose == moved.filter(piece => not is_caught(old self, @child, piece))
-    prove every piece in @purse.loose { not is_caught(old self, @child, piece) }
-  } else if @child.somersault_left % ticks_between_spills == 0 {
-    @spill()
-  }
-
-  // What's loose now is what wasn't caught, and then any piece that has just spilled.
-  spec uncaught = flown(old self, @child).filter(piece => not is_caught(old self, @child, piece))
-  prove uncaught
+fn Trip.catch_or_spill(edit self) {
+  // `tick` needs this for its claim that every other piece stays loose until the shutter reaches
+  // it.
+  spec uncaught = (old @purse.loose).filter(piece => not is_caught(old self, old @child, piece))
+  claim uncaught
       .filter(piece => piece.body.column() > @shutter_column())
       .is_prefix_of(@purse.loose.filter(piece => piece.body.column() > @shutter_column())) by {
-    prove if not @child.is_upright() { uncaught == moved }
+    prove if not @child.is_upright() { uncaught == old @purse.loose }
     prove uncaught.is_prefix_of(@purse.loose)
     prove @purse.loose == uncaught + @purse.loose[uncaught.size..]
     filter_join(
@@ -349,15 +357,17 @@ pub fn Trip.tick(edit self) {
     )
   }
 
-  prove every piece in @purse.loose {
-    (piece.body.meets(@child.body.area())
-        or walls.has_stepped_from(@arcade, old @purse.loose, piece))
-      and piece.body.is_grounded == walls.is_resting(@arcade, piece.body, @gravity)
+  // It needs this for its claim that the grounded pieces are those at rest.
+  claim every piece in @purse.loose {
+    (old @purse.loose).has(piece)
+      or piece.body.is_grounded == walls.is_resting(@arcade, piece.body, @gravity)
   }
 
-  @purse.lose_behind(@shutter_column())
-  @arcade.weigh_switches(@purse.loose, @toys.robot, @gravity)
-  @toys.recall_robot(@arcade.switches)
+  if @child.is_upright() {
+    @catch_nearby()
+  } else if @child.somersault_left % ticks_between_spills == 0 {
+    @spill()
+  }
 }
 
 fn Trip.catch_nearby(edit self) {
