@@ -5,7 +5,17 @@ import ./space { Side }
 import ./switches { Switch }
 import ./trip { Trip }
 
+// The shutter's warnings show when it's nearer than this.
 const shutter_warning_columns = 10
+
+// A piece has to be further back than this to count as left behind.
+const left_behind_columns = 3
+
+// The shop's door is pointed out when it's nearer than this.
+const shop_notice_columns = 25
+
+// From this column on, the child is taken to know how to flip.
+const first_flip_end_column = 70
 
 pub table Hint | is_urgent: Bool | text: Str {
   hurry        | true            | "The shutter is right behind you! Swoop ahead with →."
@@ -46,36 +56,41 @@ pub fn hint(current: Trip) -> Hint? {
   }
 
   for switch in current.arcade.switches {
-    if asks_for_coins(switch, current) and not would_spill_in_vain(switch, current) {
-      return if switch.side == current.gravity { :feed_gate } else { :change_side }
-    }
+    if gate_hint(switch, current) is some(advice) { return advice }
   }
 
-  has_money_behind = current.purse.loose.any(piece => piece.body.column() < column - 3)
+  has_money_behind =
+    current.purse.loose.any(piece => piece.body.column() < column - left_behind_columns)
   if has_money_behind and foresight.doubling_back_catches(current) { return :go_back }
-  if current.arcade.shop_column - column < 25 { return :enter_shop }
-  if column < 70 and current.gravity is :floor { :first_flip } else { none }
+  if current.arcade.shop_column - column < shop_notice_columns { return :enter_shop }
+  if column < first_flip_end_column and current.gravity is :floor { :first_flip } else { none }
 }
 
-fn asks_for_coins(switch: Switch, current: Trip) -> Bool {
-  if not switch.is_shut_with_belt_at(current.child.body.column() + child.size / 2) { return false }
-  if current.purse.pockets.any(kind => not kind.is_paper()) { return true }
+// A shut gate asks for coins from a child who's at its belt. If a coin is next out, the spill is
+// played ahead, since the coin may fall back into the child's hands, miss the belt or land too
+// late. Otherwise it's enough that there's a coin to give.
+fn gate_hint(switch: Switch, current: Trip) -> Hint? {
+  if not switch.is_shut_with_belt_at(current.child.body.column() + child.size / 2) { return none }
 
-  // A flip also brings down the coins that are already out.
-  switch.side != current.gravity
-    and current.purse.loose.any(piece => not piece.kind.is_paper() and switch.is_waiting_for(piece))
-}
-
-// Whether a coin is next out, and still none would get to the belt or the plate. It may fall back
-// into the child's hands, miss the belt or land too late.
-fn would_spill_in_vain(switch: Switch, current: Trip) -> Bool {
-  next_out = current.purse.pockets.last() else return false
-  if next_out.is_paper() { return false }
+  is_coin_next = current.purse.pockets.last() is some(kind) and not kind.is_paper()
+  has_coin = current.purse.pockets.any(kind => not kind.is_paper())
   if switch.side == current.gravity {
-    not foresight.tapping_twice_feeds(switch, current)
+    can_feed = if is_coin_next { foresight.tapping_twice_feeds(switch, current) } else { has_coin }
+    if can_feed { :feed_gate } else { none }
   } else {
-    not foresight.flipping_feeds(switch, current)
+    can_feed = if is_coin_next {
+      foresight.flipping_feeds(switch, current)
+    } else {
+      has_coin or has_coin_to_bring_down(switch, current)
+    }
+
+    if can_feed { :change_side } else { none }
   }
+}
+
+// A flip also brings down the coins that are already out.
+fn has_coin_to_bring_down(switch: Switch, current: Trip) -> Bool {
+  current.purse.loose.any(piece => not piece.kind.is_paper() and switch.is_waiting_for(piece))
 }
 
 // Whether the child could go forward after falling toward `side`. A gap on the way doesn't count,
