@@ -33,16 +33,16 @@ pub fn hint(current: Trip) -> Hint? {
   spec has_coin = current.purse.pockets.any(kind => kind.cents < 100)
   claim if result == :feed_gate {
     has_coin and any switch in current.arcade.switches {
-      switches.is_over_belt(switch, middle) and switch.side == current.gravity
+      switches.shut_with_belt_at(switch, middle) and switch.side == current.gravity
     }
   }
 
   claim if result == :change_side {
     any switch in current.arcade.switches {
       has_loose_coin = current.purse.loose.any(
-        piece => piece.kind.cents < 100 and switches.is_in_columns(switch, piece)
+        piece => piece.kind.cents < 100 and switches.shut_with_piece_in_columns(switch, piece)
       )
-      switches.is_over_belt(switch, middle)
+      switches.shut_with_belt_at(switch, middle)
         and switch.side != current.gravity
         and (has_coin or has_loose_coin)
     }
@@ -90,7 +90,9 @@ fn gate_hint(switch: Switch, current: Trip) -> Hint? {
 
 // A flip also brings down the coins that are already out.
 fn has_coin_to_bring_down(switch: Switch, current: Trip) -> Bool {
-  current.purse.loose.any(piece => not piece.kind.is_paper() and switch.is_waiting_for(piece))
+  current.purse.loose.any(
+    piece => not piece.kind.is_paper() and switch.is_shut_with_piece_in_columns(piece)
+  )
 }
 
 // Whether the child could go forward after falling toward `side`. A gap on the way doesn't count,

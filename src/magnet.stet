@@ -11,7 +11,7 @@ const range = 3  // in cells, on every side of the child
 pub spec fn is_attracted(piece: Loose, child: Area, layout: Arcade) -> Bool {
   opaque
   piece.kind is :dime | :nickel | :quarter | :half_dollar
-    and not layout.switches.any(switch => switches.is_in_columns(switch, piece))
+    and not layout.switches.any(switch => switches.shut_with_piece_in_columns(switch, piece))
     and comes_in(
       piece.body.x.floor_div(space.cell),
       piece.body.y.floor_div(space.cell),
@@ -83,7 +83,7 @@ pub fn attracts(piece: Loose, child: Area, layout: Arcade) -> Bool {
   }
 
   not piece.kind.is_paper()
-    and not layout.switches.any(switch => switch.is_waiting_for(piece))
+    and not layout.switches.any(switch => switch.is_shut_with_piece_in_columns(piece))
     and has_way_in(piece.body.area(), child, layout, range)
 }
 

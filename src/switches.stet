@@ -59,25 +59,25 @@ pub fn Switch.belt(self) -> Area {
 }
 
 // Whether the gate is shut, and this is one of its belt's columns.
-pub spec fn is_over_belt(switch: Switch, column: Int) -> Bool {
+pub spec fn shut_with_belt_at(switch: Switch, column: Int) -> Bool {
   not switch.is_open and -switch.belt_lead <= column - switch.gate_column < plate_distance
 }
 
 pub fn Switch.is_shut_with_belt_at(self, column: Int) -> Bool {
-  claim result == is_over_belt(self, column)
+  claim result == shut_with_belt_at(self, column)
 
   not @is_open and @belt().column <= column < @belt().right()
 }
 
 // Whether the gate is shut, and the piece is in the columns of its belt or its plate, at any
 // height.
-pub spec fn is_in_columns(switch: Switch, piece: Loose) -> Bool {
+pub spec fn shut_with_piece_in_columns(switch: Switch, piece: Loose) -> Bool {
   offset = piece.body.x.floor_div(space.cell) - switch.gate_column
   not switch.is_open and -switch.belt_lead <= offset < plate_distance + plate_width
 }
 
-pub fn Switch.is_waiting_for(self, piece: Loose) -> Bool {
-  claim result == is_in_columns(self, piece)
+pub fn Switch.is_shut_with_piece_in_columns(self, piece: Loose) -> Bool {
+  claim result == shut_with_piece_in_columns(self, piece)
 
   not @is_open and @belt().column <= piece.body.column() < @plate().right()
 }

@@ -226,7 +226,9 @@ pub proof fn magnet_keeps_its_limits(trip: Trip, moved: Child, piece: Loose) {
   claim -3 <= piece.body.row() - moved.body.row() < child.size + 3
   claim walls.can_get_to(trip.arcade, piece.body.column(), piece.body.row(), moved.body.area(), 3)
   claim trip.toys.owned.has(:robot) and trip.toys.robot is none
-  claim every switch in trip.arcade.switches { not switches.is_in_columns(switch, piece) }
+  claim every switch in trip.arcade.switches {
+    not switches.shut_with_piece_in_columns(switch, piece)
+  }
 }
 
 pub fn Trip.tick(edit self) {
