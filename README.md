@@ -77,5 +77,5 @@ A check at run time also makes sure that nothing moves more than one cell in a t
 | trip, weeks, shop, game | One trip's rules, the four layouts, the basket, and the order they come in |
 | accounts | What the finished weeks spent, lost, left and bought |
 | hints, foresight | Which hint to give, and playing a trip ahead to see whether it would work |
-| screens, title, scene, scenery, status, counter, paint | Drawing |
+| screens, title, home, scene, scenery, status, counter, paint | Drawing |
 | view, main | The keys, the clock and the terminal |

@@ -1,5 +1,4 @@
 import ./player { Player, after_buying_everything }
-import ./shop { Item }
 
 test "the last screen accounts for each week and the whole game, and celebrates all eight" {
   var player = after_buying_everything()

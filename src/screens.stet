@@ -2,6 +2,7 @@
 import extra/tui { Frame }
 import ./counter
 import ./game { Game, Phase, Question }
+import ./home
 import ./paint { bold, ink }
 import ./scene
 import ./status
@@ -15,7 +16,7 @@ pub fn draw(game: Game) -> Frame {
   var frame = paint.blank(paint.columns, paint.rows)
   match game.phase {
     :title => title.draw(edit frame)
-    :home => title.draw_home(edit frame, game.hauls)
+    :home => home.draw(edit frame, game.hauls)
     :ready => draw_trip(edit frame, game, [game.week.heading(), "Press Enter to set off."])
     :playing => draw_trip(edit frame, game, [])
     :paused => draw_trip(edit frame, game, ["Paused", "Press Enter to carry on."])
