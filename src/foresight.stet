@@ -29,7 +29,7 @@ pub fn flipping_feeds(switch: Switch, take future: Trip) -> Bool {
 // Whether two taps would spill a coin onto this switch's belt or plate, at any pace.
 pub fn tapping_twice_feeds(switch: Switch, take between_taps: Trip) -> Bool {
   // The taps get no credit for coins that were out already.
-  first_serial = between_taps.purse.spills
+  first_serial = between_taps.purse.next_serial
   between_taps.flip()
   for _ in 0..=longest_tap_gap {
     var future = between_taps

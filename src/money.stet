@@ -13,8 +13,8 @@ pub table Kind | label: Str | cents: Int | grams: Int | pull: Int | top_speed: I
 
 pub fn Kind.is_paper(self) -> Bool { self is :one_dollar | :five_dollars }
 
-// A piece of money that's in the air or on the ground. `serial` is how many spills came before its
-// own, which tells it from others of its kind.
+// A piece of money that has spilled and hasn't been caught. It's in the air, on the ground or lost.
+// `serial` is how many spills came before its own, which tells it from others of its kind.
 pub data Loose { kind: Kind, body: Body, serial: Int = 0 }
 
 const largest_first: [Kind; 6] = [

@@ -7,10 +7,13 @@ pub type Purse {
   pub readonly starting_cents: Int,
   // In the order that they were pocketed.
   pub readonly pockets: List<Kind>,
-  // In the order that they spilled.
+  // What's in the air or on the ground, in the order that it spilled.
   pub readonly loose: List<Loose> = [],
+  // What the shutter took. These keep their serials, so that `has_caught` can tell a piece that was
+  // lost from one that was caught.
   pub readonly lost: List<Loose> = [],
-  pub readonly spills: Size = 0,
+  // The serial of the next piece to spill, which is how many spills there have been.
+  pub readonly next_serial: Int = 0,
 }
   // Money never appears or vanishes.
   claim @pockets.sum(kind => kind.cents)
@@ -63,8 +66,8 @@ pub fn Purse.spill(edit self, launch: fn(Kind) -> Body) {
   claim @starting_cents == old @starting_cents
 
   kind = @pockets.pop() else return
-  @loose.push(Loose { kind, body: launch(kind), serial: @spills })
-  @spills += 1
+  @loose.push(Loose { kind, body: launch(kind), serial: @next_serial })
+  @next_serial += 1
 }
 
 // Whether a piece that once spilled from this purse has been caught since.

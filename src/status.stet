@@ -1,5 +1,5 @@
-// Draws the rows under the arcade, which say where the money is, what toys are at hand and what to
-// do next.
+// Draws the rows under the arcade, which say where the money is, what toys are owned and what to do
+// next.
 import extra/tui { Frame }
 import ./hints
 import ./money { dollars }
@@ -61,11 +61,11 @@ fn draw_tally(edit frame: Frame, row: Int, current: Trip) {
 
 // A toy is lit while it's at work, and gray once it's used up.
 fn draw_toys(edit frame: Frame, row: Int, toybox: Toybox) {
-  at_hand = Toy.all.filter(toy => toybox.owned.has(toy.item))
-  if at_hand.is_empty() { return }
+  owned = Toy.all.filter(toy => toybox.owned.has(toy.item))
+  if owned.is_empty() { return }
 
   frame.put(2, row, "Toys", ink(paint.gray))
-  for toy in at_hand {
+  for toy in owned {
     uses_left = toybox.timer(toy)?.uses_left
     uses = if uses_left is some(count) { "{count} left" } else { "no limit" }
     style = if toybox.is_at_work(toy) {

@@ -71,6 +71,7 @@ pub fn Toybox.is_at_work(self, toy: Toy) -> Bool {
   if @timer(toy) is some(timer) { timer.is_running() } else { @robot is not none }
 }
 
+// The robot is at hand while it's owned, and isn't out at a gate.
 pub fn Toybox.has_robot_at_hand(self) -> Bool { @owned.has(:robot) and @robot is none }
 
 pub fn Toybox.throw_yo_yo(edit self) { @yo_yo.start(yo_yo_ticks) }

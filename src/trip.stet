@@ -169,8 +169,7 @@ pub fn Trip.use_toy(edit self, toy: Toy) {
     @toys.squirt_gun == old @toys.squirt_gun
   }
 
-  // The robot sets off just when it's owned and at hand, and the child stands on a shut gate's
-  // belt.
+  // The robot sets off just when it's at hand, and the child stands on a shut gate's belt.
   spec is_on_belt = (old @arcade).switches.any(
     switch => switches.stands_on_belt(switch, (old @child).body, (old @gravity))
   )
