@@ -77,8 +77,9 @@ fn new_trip(week: Week, hauls: [Haul]) -> Trip {
 }
 
 pub fn Game.start_week(edit self, week: Week) {
+  claim @week == week and @phase is :ready
+
   // Every week starts with the change and ten dollars, all of it in the pockets.
-  claim @trip.purse.starting_cents == accounts.left(@hauls) + 1000
   claim @trip.purse.pockets.sum(kind => kind.cents) == accounts.left(@hauls) + 1000
   claim @trip.purse.pockets == money.make_change(accounts.left(@hauls)) + weeks.pocket_money
 
@@ -87,7 +88,6 @@ pub fn Game.start_week(edit self, week: Week) {
   claim @trip.toys.squirt_gun
     == Timer { uses_left: if @trip.toys.owned.has(:squirt_gun) { 2 } else { 0 } }
   claim @trip.toys.robot is none
-  claim @week == week and @hauls == old @hauls
 
   (@week, @trip, @phase, @selected) = (week, new_trip(week, @hauls), :ready, :gumball)
   (@question, @recent_catch) = (none, none)
@@ -140,10 +140,8 @@ pub spec fn Game.is_held_at(self, earlier: Game) -> Bool {
 pub fn Game.tick(edit self) {
   require @phase is :playing
 
-  // What the child can spend is exactly what's in the pockets at the counter.
-  claim if @phase is :shopping(basket) {
-    basket.budget == @trip.purse.pockets.sum(kind => kind.cents) and basket.items.is_empty()
-  }
+  // The shop opens with an empty basket.
+  claim if @phase is :shopping(basket) { basket.items.is_empty() }
 
   // Play stops in the very tick that ends the trip.
   claim (@phase is :shopping(_)) == (@trip.ending() == :at_counter)

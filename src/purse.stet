@@ -78,11 +78,9 @@ pub fn Purse.has_caught(self, spilled: Loose) -> Bool {
 
 // Pockets every loose piece that `is_caught` picks.
 pub fn Purse.catch_where(edit self, is_caught: fn(Loose) -> Bool) {
-  // What's caught goes on top of what was there.
-  claim @pockets.size >= (old @pockets).size and @pockets[..(old @pockets).size] == old @pockets
   claim @starting_cents == old @starting_cents
 
-  // Just those pieces are caught, and they're pocketed in the order that they spilled.
+  // Just those pieces are caught, and they go on top in the order that they spilled.
   claim @pockets
     == old @pockets + (old @loose).filter(piece => is_caught(piece)).map(piece => piece.kind)
   claim @loose == (old @loose).filter(piece => not is_caught(piece))
