@@ -350,12 +350,6 @@ fn Trip.catch_or_spill(edit self) {
       .is_prefix_of(@purse.loose.filter(piece => piece.body.column() > @shutter_column())) by {
     prove if not @child.is_upright() { uncaught == old @purse.loose }
     prove uncaught.is_prefix_of(@purse.loose)
-    prove @purse.loose == uncaught + @purse.loose[uncaught.size..]
-    filter_join(
-      uncaught,
-      @purse.loose[uncaught.size..],
-      piece => piece.body.column() > @shutter_column(),
-    )
   }
 
   // It needs this for its claim that the grounded pieces are those at rest.
