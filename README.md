@@ -91,7 +91,7 @@ You walk forward by yourself, and a shutter follows a little more slowly. It tak
 - An item can be added if and only if it wasn't bought in an earlier week and the money covers it. It can always be put back for its whole price. Neither changes which other items are in the basket.
 - The basket never holds two of an item, and it's what goes home. No item is bought twice in a game.
 
-**Toys work only as they're sold.** The other rules here hold with toys too.
+**A toy has to be paid for, and keeps to its limits.** The other rules here hold with toys too.
 - A trip has just the toys that were paid for in earlier weeks. Their keys work only while the child is upright.
 - A week starts with three uses of the yo-yo, of 40 ticks each, and two of the squirt gun, of 80 ticks each. A key spends one use, unless none is left or that toy is already at work.
 - While the yo-yo works, a piece to the child's left goes forward a column a tick, unless there's a wall there.
